@@ -1,0 +1,16 @@
+# Notes
+
+## Open questions about the spec
+- **How long is a long flight?** Here a table needs 4 beats or more. With three objects the average throw is 3, so this is the least that makes a table awkward. It rules out the jugglers' plain 3, 441 and 531 as patterns to keep going.
+- **How do three objects start on two feet?** The barrel is on the left foot for beat 1, the ball is on the right for beat 2, and the table is already in the air, due on beat 3.
+- **Does "safe" look ahead?** No. A card is safe if this throw is. Some throw is always safe, but the player may have used up its cards, and then takes cards back or bows early.
+- **Is "wherever it starts" a place on the strip, or a place in the pattern?** Both. 630, 306 and 063 are one trick, on any beat and either foot. 603 is another.
+
+## Rules that must always hold
+1. No two objects ever land on the same beat.
+2. Every object is always on a foot or due to land. None is dropped, and none is kicked before it comes down.
+3. The table always gets a long flight, and the barrel always changes feet.
+4. A repeated pattern counts as the same trick wherever it starts.
+5. A card is highlighted only if it's safe, and every safe card that I hold is highlighted and can be laid.
+6. I never lay a card that I don't hold, and taking one back puts everything as it was.
+7. The cards that I'm dealt can always meet all of the audience's requests.
