@@ -1,0 +1,68 @@
+// Looks for ways to meet the audience's requests. It gives the player hints, and helps the dealer.
+import ./act { Act }
+import ./passages
+import ./routine { Card, Prop }
+import ./score { Score }
+import ./trick { Trick }
+
+// Cards to lay next, after which this request has been met.
+pub data Way { request: Trick, cards: List<Card> }
+
+pub fn open_requests(act: Act) -> List<Trick> {
+  score = Score.of(act)
+  act.requests.filter(request => not score.has(request))
+}
+
+// The shortest passage of a trick, begun on this card of its pattern.
+fn passage_of(trick: Trick, start: Size) -> List<Card> {
+  period = trick.cards.size
+  List.filled_by(passages.beats_to_count(period), beat => trick.cards[(start + beat) % period])
+}
+
+// Returns the fewest cards that perform this trick by going straight into it, or by carrying on
+// with it. It's none if the objects or the hand don't allow that.
+pub fn straight_into(act: Act, trick: Trick) -> List<Card>? {
+  laid = act.routine.cards()
+  runs = List.filled_by(trick.cards.size, start => passage_of(trick, start))
+  for done in reverse 0..passages.beats_to_count(trick.cards.size) {
+    for run in runs {
+      if laid.last_items(done) == run[..done] and act.after(run[done..]) is not none {
+        return run[done..]
+      }
+    }
+  }
+
+  none
+}
+
+// Returns a way to whichever open request needs the fewest throws to lead into it. Those throws use
+// only cards that no open request needs.
+//
+// The search visits each position of the objects once, whatever cards were spent to reach it. That
+// keeps it quick, but when the hand is nearly empty it can miss a way.
+pub fn find_way(act: Act) -> Way? {
+  requests = open_requests(act)
+  reserved = requests.flat_map(request => passage_of(request, 0))
+  var queue = Deque<Act>(), seen = Set.of([position(act)])
+  queue.push_back(act)
+  while queue.pop_front() is some(reached) {
+    for request in requests {
+      if straight_into(reached, request) is some(rest) {
+        return Way { request, cards: reached.routine.cards()[act.routine.beat()..] + rest }
+      }
+    }
+
+    for card in reached.safe_cards() {
+      if reached.held(card) is some(held) and held <= reserved.count(it => it == card) { continue }
+      next = reached.after([card]) else panic("a safe card was refused")
+      if seen.add(position(next)) { queue.push_back(next) }
+    }
+  }
+
+  none
+}
+
+// How many beats each object has until it lands.
+fn position(act: Act) -> List<Int> {
+  Prop.all.map(prop => act.routine.due(prop) - act.routine.beat())
+}
