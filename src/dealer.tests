@@ -1,0 +1,34 @@
+import ./score { Score }
+
+// Every list of `count` different tricks, in every order.
+fn selections(tricks: [Trick], count: Size) -> List<List<Trick>> {
+  if count == 0 { return [[]] }
+  selections(tricks, count - 1).flat_map(chosen => {
+    tricks.filter(trick => not chosen.has(trick)).map(trick => chosen + [trick])
+  })
+}
+
+fn expect_winnable(dealt: Deal) {
+  played =
+    dealt.act.after(dealt.house.routine.cards()) else panic("the house routine can't be laid")
+  expect dealt.act.routine.beat() == 0 and played.is_full()
+  expect dealt.act.requests.all(request => Score.of(played).has(request))
+}
+
+// The seed only matters once the requests have been met, so this covers every deal.
+test "whatever an audience asks for can be done with the cards dealt" {
+  billing = each(Billing.all)
+  for requests in selections(billing.favorites(), billing.request_count) {
+    var rng = random.new(1)
+    expect_winnable(deal_for(billing.beats, requests, edit rng))
+  }
+}
+
+test "a deal fits its billing, and the same seed repeats it" (seed: u32, billing: Billing) {
+  var rng = random.new(seed), again = random.new(seed)
+  dealt = deal(billing, edit rng)
+  expect_winnable(dealt)
+  expect dealt.act.beats == billing.beats
+    and Set.of(dealt.act.requests).size == billing.request_count
+  expect dealt == deal(billing, edit again)
+}
