@@ -1,0 +1,85 @@
+// Draws the strip of beats: a row for each foot, the beats' numbers, and the passages that score.
+import extra/tui { Frame, Style }
+import ./act { Act }
+import ./look
+import ./routine { Prop, foot_on, highest_card }
+import ./score { Award, Score }
+
+pub const height = 5
+pub const beat_width = 3
+pub const margin = 6
+
+const number_row = 2
+const passage_rows = [3, 4]
+
+// The beats that fit on the screen, from `first` up to `end`.
+pub data Window { first: Int, end: Int }
+
+// Scrolls only as far as it must to show where any throw from `beat` would land. If the screen is
+// too narrow for that, `beat` itself stays in sight.
+pub fn Window.around(beat: Int, columns: Size) -> Window {
+  size = max((columns - margin) / beat_width, 1)
+  first = (beat + highest_card + 1 - size).clamp(0, max(beat, 0))
+  Window { first, end: first + size }
+}
+
+// The leftmost column of a beat.
+pub fn Window.column(self, beat: Int) -> Int { margin + (beat - @first) * beat_width }
+
+pub fn draw(edit frame: Frame, act: Act, window: Window) {
+  for beat in window.first..window.end {
+    (text, style) = slot(act, beat)
+    frame.put(window.column(beat), Int(foot_on(beat)), text, style)
+    if beat < act.beats {
+      number_style = if beat == act.routine.beat() { look.strong } else { look.faint }
+      frame.put(window.column(beat), number_row, "{beat + 1}".pad_start(2), number_style)
+    }
+  }
+
+  if act.beats < window.end {
+    frame.put(window.column(act.beats), number_row, "┤end", look.faint)
+  }
+
+  draw_passages(edit frame, Score.of(act).awards, window)
+
+  // The margin goes last, to cover any passage that has scrolled into it.
+  for row, title in ["left", "right", "beat", "", ""] {
+    frame.put(0, row, title.pad_end(margin), look.faint)
+  }
+}
+
+// What a beat shows: the card laid on it, or else the object that's booked to land there.
+fn slot(act: Act, beat: Int) -> (Text, Style) {
+  if act.routine.steps.get(beat) is some(step) {
+    prop = step.prop else return (" 0 ", look.faint)
+    return ("{look.mark_of(prop)}{step.card} ", Style { color: look.color_of(prop), bold: true })
+  }
+
+  is_next = beat == act.routine.beat() and not act.is_full()
+  match act.routine.due_on(beat) {
+    some(prop) if is_next => ("[{look.mark_of(prop)}]", Style { ..landing_style(prop), bold: true })
+    some(prop) => ("({look.mark_of(prop)})", landing_style(prop))
+    none if is_next => ("[ ]", look.strong)
+    none => (if beat < act.beats { " · " } else { "" }, look.faint)
+  }
+}
+
+fn landing_style(prop: Prop) -> Style { Style { color: look.color_of(prop) } }
+
+// Each passage goes on the first row that has room for it, or else over the one that ends soonest.
+fn draw_passages(edit frame: Frame, awards: [Award], window: Window) {
+  var ends = [0; passage_rows.size]
+  for award in awards {
+    passage = award.passage
+    lane = ends.find_where(end => end <= passage.start)
+      else ends.find_min_by(end => end)
+      else panic("there are rows for passages")
+    ends[lane] = passage.end
+
+    width = (passage.end - passage.start) * beat_width - 1
+    title = "└ {passage.trick} "
+    bracket = "{title}{"─".repeat(width - title.char_count() - 1)}┘"
+    style = if award.is_requested { look.success } else { look.plain }
+    frame.put(window.column(passage.start), passage_rows[lane], bracket, style)
+  }
+}

@@ -1,0 +1,34 @@
+import ./helpers { act_of }
+
+fn drawn(laid: Str, beats: Size, columns: Size) -> List<Text> {
+  act = act_of(beats, laid, laid: laid)
+  var frame = Frame.new((columns, height))
+  draw(edit frame, act, Window.around(act.routine.beat(), columns))
+  frame.text().lines().map(line => copy line.trim_end())
+}
+
+test "the strip shows the cards on their feet, and the landings that they booked" {
+  expect drawn("53", 8, 46).first_items(3) == [
+    "left  ▥5    [╥]   (●)    ·",
+    "right    ●3     ·    (▥)    ·",
+    "beat   1  2  3  4  5  6  7  8 ┤end",
+  ]
+}
+
+test "a passage has a bracket, and one that overlaps it goes below" {
+  expect drawn("534053405550055500", 18, 100)[3..] == [
+    "      └ 5340 ──────────────────┘",
+    "                           └ 55500 ───────────────────────┘",
+  ]
+}
+
+test "a long strip scrolls, and a passage doesn't run into the margin" {
+  rows = drawn("5340".repeat(3), 36, 48)
+  expect rows[2].starts_with("beat   9 10 11") and rows[3] == "      ──────────┘"
+}
+
+test "the next beat is in sight, and so is every landing if there's room" (beat: u8, columns: u8) {
+  window = Window.around(beat, columns)
+  expect 0 <= window.first <= beat < window.end
+  if columns >= 36 { expect window.column(Int(beat) + 9) + beat_width <= columns }
+}
