@@ -72,7 +72,7 @@ pub fn Act.take_back(edit self) { @routine.take_back() }
 
 // The act as it would be after laying these cards, or none if one of them would be refused.
 pub fn Act.after(self, cards: [Card]) -> Act? {
-  var next = self
+  var next = copy self
   for card in cards {
     next.lay(card) catch _ { return none }
   }
