@@ -2,12 +2,16 @@
 // screen.
 import random
 import ./act { Act, Refusal, is_playable }
+import ./coach { Way }
 import ./dealer
 import ./repertoire { Billing }
 import ./routine { Card }
+import ./score { Score }
+
+pub const hint_price = 5
 
 // The answer to the player's last key, when it changed nothing.
-pub type Notice = refused(Card, Refusal)
+pub type Notice = refused(Card, Refusal) | no_way | nothing_to_hint
 
 pub type App {
   pub readonly billing: Billing,
@@ -15,6 +19,9 @@ pub type App {
   pub readonly house: Act,
   pub readonly notice: Notice? = none,
   cursor: Card = 0,
+  // The hints bought in this act. Each way starts at the first beat, so that it still applies after
+  // its cards have been laid and taken back.
+  hints: List<Way> = [],
 }
 
 pub fn App.new(seed: u32) -> App {
@@ -49,4 +56,23 @@ pub fn App.take_back(edit self) {
   @notice = none
   if @act.routine.steps.last() is some(step) { @cursor = step.card }
   @act.take_back()
+}
+
+pub fn App.points(self) -> Int { Score.of(@act).total() - hint_price * @hints.size }
+
+// What's left to lay of a hint that the routine has followed so far.
+pub fn App.hint(self) -> Way? {
+  laid = @act.routine.cards()
+  way = try @hints.last_where(way => laid.size < way.cards.size and way.cards[..laid.size] == laid)
+  Way { request: way.request, cards: way.cards[laid.size..] }
+}
+
+// The player pays only if this shows them something new.
+pub fn App.ask_for_hint(edit self) {
+  @notice = none
+  if @hint() is not none { return }
+  match coach.find_way(@act) {
+    some(way) => @hints.push(Way { request: way.request, cards: @act.routine.cards() + way.cards })
+    none => @notice = if coach.open_requests(@act).is_empty() { :nothing_to_hint } else { :no_way }
+  }
 }

@@ -2,10 +2,12 @@
 import extra/term_ui as ui
 import extra/tui { Style }
 import ./act { Act }
-import ./app { App }
+import ./app { App, hint_price }
+import ./board
 import ./hand
 import ./look
 import ./routine { foot_on, highest_card, long_flight }
+import ./score { Score }
 import ./strip { Window }
 
 // This runs again after every key or timer, so change the state only inside a handler, such as
@@ -17,7 +19,8 @@ pub fn show(edit app: App) {
 }
 
 fn card_table(app: App) {
-  ui.label(app.billing.title, style: look.strong)
+  header(app)
+  board.show(app.act)
   ui.spacer()
   ui.canvas(height: :fixed(strip.height), (edit frame) => {
     strip.draw(edit frame, app.act, Window.around(app.act.routine.beat(), frame.columns))
@@ -29,7 +32,18 @@ fn card_table(app: App) {
     (edit frame) => hand.draw(edit frame, app.act, app.picked()),
   )
   notice_line(app)
-  ui.label("0-9 lay  ←→ pick  Enter lay it  u undo  q quit", style: look.faint)
+  ui.label(
+    "0-9 lay  ←→ pick  Enter lay it  u undo  h hint (-{hint_price})  q quit",
+    style: look.faint,
+  )
+}
+
+fn header(app: App) {
+  ui.row(gap: 2, () => {
+    ui.label(app.billing.title, style: look.strong, width: :fill)
+    ui.label("House {Score.of(app.house).total()}", style: look.faint)
+    ui.label("Score {app.points()}", style: look.strong)
+  })
 }
 
 fn prompt(act: Act) -> Text {
@@ -51,6 +65,10 @@ fn notice_line(app: App) {
   match app.notice {
     some(:refused(card, refusal)) =>
       ui.label(hand.explain(app.act, card, refusal), style: Style { color: :red })
+    some(:no_way) => ui.label("The coach sees no way from here. Take some cards back.")
+    some(:nothing_to_hint) => ui.label("Every request is met. Now show them a trick of your own.")
+    none if app.hint() is some(way) =>
+      ui.label("Coach: for {board.title(way.request)}, lay {board.digits(way.cards)}.")
     none => ui.label("")
   }
 }
@@ -63,6 +81,7 @@ fn card_keys(edit app: App) {
   if ui.is_pressed(:left) { app.move_pick(-1) }
   if ui.is_pressed(:right) { app.move_pick(1) }
   if ui.is_pressed(:char('u')) or ui.is_pressed(:backspace) { app.take_back() }
+  if ui.is_pressed(:char('h')) { app.ask_for_hint() }
   if ui.is_pressed(:enter) or ui.is_pressed(:char(' ')) {
     if app.picked() is some(card) { app.lay(card) }
   }

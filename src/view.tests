@@ -8,6 +8,9 @@ const right = "\x1b[C"
 // This seed's matinee asks for 5340, which can be begun on the first beat.
 const market_day_seed = 0
 
+// This one asks for 630, which takes two throws to lead into.
+const staircase_seed = 2
+
 type Player { app: App, session: ui.Session }
 
 fn Player.new(seed: u32 = market_day_seed, size: (Int, Int) = (80, 24)) -> Player {
@@ -19,8 +22,8 @@ fn Player.press(edit self, keys: Str) -> Frame {
   @session.render((edit provider) => with ui.View = edit provider { show(edit @app) })
 }
 
-fn screen_after(keys: Str) -> Text {
-  var player = Player.new()
+fn screen_after(keys: Str, seed: u32 = market_day_seed) -> Text {
+  var player = Player.new(seed)
   player.press(keys).text()
 }
 
@@ -64,4 +67,25 @@ test "the highlighted cards are just those that the game accepts" (seed: u32, ch
       if highlighted.is_empty() { "u" } else { "{highlighted[choice % highlighted.size]}" }
     )
   }
+}
+
+test "a request is ready when it can be laid straight off, and scores once it has been" {
+  expect screen_after("534").contains("☆ 5340 Market Day      ready: 05340")
+  expect not screen_after("", staircase_seed).contains("ready")
+  met = screen_after("53405340")
+  expect met.contains("★ 5340 Market Day      Bravo!") and met.contains("+49")
+  expect met.contains("Score 49") and screen_after("53405340u").contains("Score 0")
+}
+
+test "a hint stays while it's followed, and is paid for once" {
+  expect screen_after("h", staircase_seed).contains("for 630 Staircase, lay 34630630.")
+  followed = screen_after("h346huh", staircase_seed)
+  expect followed.contains("lay 630630.") and followed.contains("Score -5")
+  expect not screen_after("h32", staircase_seed).contains("Coach")
+  expect screen_after("h34630630", staircase_seed).contains("Score 38")
+}
+
+test "a hint that has nothing to offer is free" {
+  screen = screen_after("53405340h")
+  expect screen.contains("Every request is met.") and screen.contains("Score 49")
 }
