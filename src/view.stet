@@ -3,6 +3,7 @@ import extra/term_ui as ui
 import extra/tui { Style }
 import ./act { Act }
 import ./app { App, hint_price }
+import ./arcs
 import ./board
 import ./hand
 import ./look
@@ -21,7 +22,11 @@ pub fn show(edit app: App) {
 fn card_table(app: App) {
   header(app)
   board.show(app.act)
-  ui.spacer()
+  ui.canvas((edit frame) => {
+    window = Window.around(app.act.routine.beat(), frame.columns)
+    arcs.draw_plan(edit frame, app.act.routine, app.picked(), window)
+  })
+
   ui.canvas(height: :fixed(strip.height), (edit frame) => {
     strip.draw(edit frame, app.act, Window.around(app.act.routine.beat(), frame.columns))
   })
