@@ -9,6 +9,7 @@ import ./hand
 import ./look
 import ./routine { foot_on, highest_card, long_flight }
 import ./score { Score }
+import ./stage
 import ./strip { Window }
 
 // This runs again after every key or timer, so change the state only inside a handler, such as
@@ -31,12 +32,23 @@ fn card_table(app: App) {
     strip.draw(edit frame, app.act, Window.around(app.act.routine.beat(), frame.columns))
   })
 
-  ui.label(prompt(app.act))
-  ui.canvas(
-    height: :fixed(hand.height),
-    (edit frame) => hand.draw(edit frame, app.act, app.picked()),
-  )
-  notice_line(app)
+  ui.row(height: :fixed(stage.height), () => {
+    ui.column(width: :fixed(hand.width + 1), () => {
+      ui.label(prompt(app.act))
+      ui.canvas(height: :fixed(hand.height), (edit frame) => {
+        hand.draw(edit frame, app.act, app.picked())
+      })
+
+      notice_line(app)
+    })
+
+    ui.canvas(width: :at_most(stage.width), (edit frame) => {
+      if frame.columns == stage.width {
+        stage.draw(edit frame, app.act.routine, F64(app.act.routine.beat()))
+      }
+    })
+  })
+
   ui.label(
     "0-9 lay  ←→ pick  Enter lay it  u undo  h hint (-{hint_price})  q quit",
     style: look.faint,
