@@ -5,6 +5,7 @@ import ./act { Act, Refusal, is_playable }
 import ./coach { Way }
 import ./dealer
 import ./repertoire { Billing }
+import ./replay { Replay }
 import ./routine { Card }
 import ./score { Score }
 
@@ -13,7 +14,10 @@ pub const hint_price = 5
 // The answer to the player's last key, when it changed nothing.
 pub type Notice = refused(Card, Refusal) | no_way | nothing_to_hint
 
+pub type Scene = cards | performance(Replay)
+
 pub type App {
+  pub scene: Scene = :cards,
   pub readonly billing: Billing,
   pub readonly act: Act,
   pub readonly house: Act,
@@ -58,7 +62,10 @@ pub fn App.take_back(edit self) {
   @act.take_back()
 }
 
-pub fn App.points(self) -> Int { Score.of(@act).total() - hint_price * @hints.size }
+pub fn App.points(self) -> Int { @points_for(@act) }
+
+// The player's points for this much of their act.
+pub fn App.points_for(self, part: Act) -> Int { Score.of(part).total() - hint_price * @hints.size }
 
 // What's left to lay of a hint that the routine has followed so far.
 pub fn App.hint(self) -> Way? {
@@ -75,4 +82,9 @@ pub fn App.ask_for_hint(edit self) {
     some(way) => @hints.push(Way { request: way.request, cards: @act.routine.cards() + way.cards })
     none => @notice = if coach.open_requests(@act).is_empty() { :nothing_to_hint } else { :no_way }
   }
+}
+
+pub fn App.perform(edit self) {
+  @notice = none
+  @scene = :performance(Replay.of(@act))
 }

@@ -53,6 +53,25 @@ pub fn draw_plan(edit frame: Frame, routine: Routine, picked: Card?, window: Win
   picture.paint(edit frame)
 }
 
+// Draws the arcs as far as they've been flown at this time, with each object's mark at its tip.
+pub fn draw_replay(edit frame: Frame, routine: Routine, time: F64, window: Window) {
+  var picture = Dots.new(frame), tips = List<(Prop, Point)>()
+  for flight in flights(routine) {
+    progress = min((time - F64(flight.from)) / F64(flight.to - flight.from), 1.0)
+    style = Style { color: look.color_of(flight.prop), dim: progress == 1.0 }
+    picture.path(curve(flight, progress, window, picture.height()), style)
+    if progress < 1.0 {
+      tips.push((flight.prop, place(flight, progress, window, picture.height())))
+    }
+  }
+
+  picture.paint(edit frame)
+  for (prop, tip) in tips {
+    (column, row) = picture.cell_at(tip) else continue
+    frame.put(column, row, look.mark_of(prop), Style { color: look.color_of(prop), bold: true })
+  }
+}
+
 fn curve(flight: Flight, progress: F64, window: Window, height: F64) -> List<Point> {
   List.filled_by(pieces + 1, at => place(flight, progress * F64(at) / F64(pieces), window, height))
 }

@@ -29,11 +29,22 @@ pub fn Dots.new(frame: Frame) -> Dots { Dots { columns: frame.columns, rows: fra
 pub fn Dots.width(self) -> F64 { F64(@columns * per_column) }
 pub fn Dots.height(self) -> F64 { F64(@rows * per_row) }
 
+// The nearest dot, counted from the top left, or none if the point is off the picture.
+fn Dots.dot_at(self, point: Point) -> (Int, Int)? {
+  x = try point.x.round().to_int(0, @columns * per_column - 1)
+  y = try point.y.round().to_int(0, @rows * per_row - 1)
+  (x, @rows * per_row - 1 - y)
+}
+
+// The column and row of the character that covers this point.
+pub fn Dots.cell_at(self, point: Point) -> (Int, Int)? {
+  (x, from_top) = try @dot_at(point)
+  (x / per_column, from_top / per_row)
+}
+
 // A dot that's off the picture is left out.
 pub fn Dots.plot(edit self, point: Point, style: Style) {
-  x = point.x.round().to_int(0, @columns * per_column - 1) else return
-  y = point.y.round().to_int(0, @rows * per_row - 1) else return
-  from_top = @rows * per_row - 1 - y
+  (x, from_top) = @dot_at(point) else return
   edit cell = @cells.get_or_insert((x / per_column, from_top / per_row), Cell { bits: 0, style })
   cell = Cell { bits: cell.bits | dot_bits[from_top % per_row][x % per_column], style }
 }

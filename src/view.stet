@@ -7,21 +7,32 @@ import ./arcs
 import ./board
 import ./hand
 import ./look
+import ./replay { Replay }
 import ./routine { foot_on, highest_card, long_flight }
 import ./score { Score }
 import ./stage
 import ./strip { Window }
+import ./theater
 
 // This runs again after every key or timer, so change the state only inside a handler, such as
 // `if ui.is_pressed(…)` or `if ui.every(…)`.
 pub fn show(edit app: App) {
-  card_table(app)
-  card_keys(edit app)
+  match app.scene {
+    :cards => {
+      card_table(app)
+      card_keys(edit app)
+    }
+    :performance(playing) => {
+      performance(app, playing)
+      performance_keys(edit app)
+    }
+  }
+
   if ui.is_pressed(:char('q')) { ui.quit() }
 }
 
 fn card_table(app: App) {
-  header(app)
+  header(app, app.points())
   board.show(app.act)
   ui.canvas((edit frame) => {
     window = Window.around(app.act.routine.beat(), frame.columns)
@@ -50,22 +61,35 @@ fn card_table(app: App) {
   })
 
   ui.label(
-    "0-9 lay  ←→ pick  Enter lay it  u undo  h hint (-{hint_price})  q quit",
+    "0-9 lay  ←→ pick  Enter lay it  u undo  h hint (-{hint_price})  p perform  q quit",
     style: look.faint,
   )
 }
 
-fn header(app: App) {
+fn performance(app: App, playing: Replay) {
+  header(app, app.points_for(playing.so_far()))
+  theater.show(playing)
+  ui.label("{theater.key_help(playing)}  Esc back to the cards  q quit", style: look.faint)
+}
+
+fn performance_keys(edit app: App) {
+  if edit app.scene is :performance(playing) { theater.keys(edit playing) }
+  if ui.is_pressed(:escape) { app.scene = :cards }
+}
+
+fn header(app: App, points: Int) {
   ui.row(gap: 2, () => {
     ui.label(app.billing.title, style: look.strong, width: :fill)
     ui.label("House {Score.of(app.house).total()}", style: look.faint)
-    ui.label("Score {app.points()}", style: look.strong)
+    ui.label("Score {points}", style: look.strong)
   })
 }
 
 fn prompt(act: Act) -> Text {
-  if act.is_full() { return "The strip is full." }
-  if act.safe_cards().is_empty() { return "None of your cards is safe. Take some back." }
+  if act.is_full() { return "The strip is full. Press p to perform it." }
+  if act.safe_cards().is_empty() {
+    return "None of your cards is safe. Undo, or perform it as it is."
+  }
 
   beat = act.routine.beat()
   prop = act.routine.on_foot() else return "Beat {beat + 1}: nothing lands, so she rests."
@@ -99,6 +123,7 @@ fn card_keys(edit app: App) {
   if ui.is_pressed(:right) { app.move_pick(1) }
   if ui.is_pressed(:char('u')) or ui.is_pressed(:backspace) { app.take_back() }
   if ui.is_pressed(:char('h')) { app.ask_for_hint() }
+  if ui.is_pressed(:char('p')) { app.perform() }
   if ui.is_pressed(:enter) or ui.is_pressed(:char(' ')) {
     if app.picked() is some(card) { app.lay(card) }
   }

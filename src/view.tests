@@ -1,6 +1,7 @@
 // A Session runs the view with no terminal.
 import extra/tui { Frame }
 import ./helpers { cards_of }
+import ./replay { tick_length }
 
 const left = "\x1b[D"
 const right = "\x1b[C"
@@ -20,6 +21,15 @@ fn Player.new(seed: u32 = market_day_seed, size: (Int, Int) = (80, 24)) -> Playe
 fn Player.press(edit self, keys: Str) -> Frame {
   @session.send_keys(keys)
   @session.render((edit provider) => with ui.View = edit provider { show(edit @app) })
+}
+
+fn Player.wait(edit self, time: Duration) -> Frame {
+  for _ in 0..time.ms() / tick_length.ms() {
+    @session.advance(tick_length)
+    _ = @press("")
+  }
+
+  @press("")
 }
 
 fn screen_after(keys: Str, seed: u32 = market_day_seed) -> Text {
@@ -88,4 +98,23 @@ test "a hint stays while it's followed, and is paid for once" {
 test "a hint that has nothing to offer is free" {
   screen = screen_after("53405340h")
   expect screen.contains("Every request is met.") and screen.contains("Score 49")
+}
+
+test "a performance plays by itself, and scores each trick as it's completed" {
+  var player = Player.new()
+  expect player.press("53405340p").text().contains("Score 0")
+  expect player.wait(1s)
+    .text()
+    .contains("Beat 2: her right foot kicks the ball, to land on beat 5.")
+  over = player.wait(7s).text()
+  expect over.contains("The audience is on its feet!") and over.contains("Score 49")
+  expect player.session.next_timeout() is none
+}
+
+test "a performance can be paused and stepped, and leaves the cards as they were" {
+  var player = Player.new()
+  _ = player.press("534p ")
+  expect player.wait(1s).text().contains("The table is tossed in")
+  expect player.press("{right}{right}{right}{left}7u").text().contains("Beat 2: her right foot")
+  expect player.press("\x1b").text() == screen_after("534")
 }

@@ -1,0 +1,67 @@
+// The screen for a replay: the juggler on her stage, beside the arcs that her throws trace.
+import extra/term_ui as ui
+import ./arcs
+import ./board
+import ./replay { Replay, tick_length }
+import ./routine { foot_on }
+import ./score { Score }
+import ./stage
+import ./strip { Window }
+
+const stage_width = 26
+
+// The strip follows this far behind the juggler, since a replay is about what has been thrown.
+const strip_lag = 5
+
+pub fn show(playing: Replay) {
+  seen = playing.so_far()
+  board.show(seen)
+  ui.row(height: :fill, () => {
+    ui.canvas(width: :fixed(stage_width), (edit frame) => {
+      stage.draw(edit frame, playing.act.routine, playing.time())
+    })
+
+    ui.with_size((columns, _) => {
+      window = Window.around(playing.beat() - strip_lag, columns)
+      ui.canvas((edit frame) => arcs.draw_replay(edit frame, seen.routine, playing.time(), window))
+      ui.canvas(height: :fixed(strip.height), (edit frame) => strip.draw(edit frame, seen, window))
+    })
+  })
+
+  ui.label(commentary(playing))
+}
+
+pub fn keys(edit playing: Replay) {
+  if playing.is_running() and ui.every("replay", tick_length) { playing.advance() }
+  if ui.is_pressed(:char(' ')) { playing.toggle() }
+  if ui.is_pressed(:left) { playing.step_back() }
+  if ui.is_pressed(:right) { playing.step_forward() }
+}
+
+pub fn key_help(playing: Replay) -> Text {
+  space = if playing.is_over() { "again" } else if playing.is_paused { "play" } else { "pause" }
+  "Space {space}  ←→ step"
+}
+
+fn commentary(playing: Replay) -> Text {
+  if playing.is_over() { return applause(playing) }
+  beat = playing.beat()
+  if beat < 0 { return "The table is tossed in from the wings." }
+  step = playing.act.routine.steps.get(beat) else return "She gathers everything on her feet."
+  prop = step.prop else return "Beat {beat + 1}: she rests."
+  kick = "Beat {beat + 1}: her {foot_on(beat).name} foot kicks the {prop.name}"
+  "{kick}, to land on beat {beat + step.card + 1}."
+}
+
+fn applause(playing: Replay) -> Str {
+  score = Score.of(playing.act)
+  if playing.act.requests.all(request => score.has(request)) {
+    return "The audience is on its feet!"
+  }
+
+  if score.awards.is_empty() {
+    "Somebody coughs."
+  } else {
+    "Warm applause, but a request went unmet."
+  }
+}
