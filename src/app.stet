@@ -14,10 +14,15 @@ pub const hint_price = 5
 // The answer to the player's last key, when it changed nothing.
 pub type Notice = refused(Card, Refusal) | no_way | nothing_to_hint
 
-pub type Scene = cards | performance(Replay)
+pub type Scene = cards | performance(Replay) | curtain | house_performance(Billing, Replay)
+
+// An act that's over.
+pub data Outcome { billing: Billing, act: Act, house: Act, points: Int }
 
 pub type App {
-  pub scene: Scene = :cards,
+  pub readonly seed: u32,
+  pub readonly scene: Scene = :cards,
+  pub readonly outcomes: List<Outcome> = [],
   pub readonly billing: Billing,
   pub readonly act: Act,
   pub readonly house: Act,
@@ -28,10 +33,12 @@ pub type App {
   hints: List<Way> = [],
 }
 
-pub fn App.new(seed: u32) -> App {
-  var rng = random.new(seed)
-  deal = dealer.deal(:matinee, edit rng)
-  App { billing: :matinee, act: deal.act, house: deal.house }
+pub fn App.new(seed: u32) -> App { App.opening(seed, :matinee, []) }
+
+fn App.opening(seed: u32, billing: Billing, take outcomes: List<Outcome>) -> App {
+  var rng = random.stream(seed, Int(billing))
+  deal = dealer.deal(billing, edit rng)
+  App { seed, outcomes, billing, act: deal.act, house: deal.house }
 }
 
 // The card that Enter would lay: the first safe one from the cursor on, or else the highest.
@@ -87,4 +94,32 @@ pub fn App.ask_for_hint(edit self) {
 pub fn App.perform(edit self) {
   @notice = none
   @scene = :performance(Replay.of(@act))
+}
+
+// Applies `control` to the replay that's on the screen, if there is one.
+pub fn App.control_replay(edit self, control: fn(edit Replay)) {
+  match edit @scene {
+    :performance(playing) | :house_performance(_, playing) => control(edit playing)
+    :cards | :curtain => {}
+  }
+}
+
+pub fn App.leave_replay(edit self) {
+  @scene = if @outcomes.size == Billing.all.size { :curtain } else { :cards }
+}
+
+// Keeps the points of the act that's being performed, and deals the next one if there is one.
+pub fn App.take_bow(edit self) {
+  if @scene is not :performance(_) { return }
+  @outcomes.push(Outcome { billing: @billing, act: @act, house: @house, points: @points() })
+  match Billing.all.get(@outcomes.size) {
+    some(next) => self = App.opening(@seed, next, @outcomes)
+    none => @scene = :curtain
+  }
+}
+
+// A house routine gives away its act's answer, so it can't be seen until the show is over.
+pub fn App.watch_house(edit self, billing: Billing) {
+  if @scene is not :curtain { return }
+  @scene = :house_performance(billing, Replay.of(@outcomes[Int(billing)].house))
 }

@@ -5,10 +5,12 @@ import ./act { Act }
 import ./app { App, hint_price }
 import ./arcs
 import ./board
+import ./curtain
 import ./hand
 import ./look
+import ./repertoire { Billing }
 import ./replay { Replay }
-import ./routine { foot_on, highest_card, long_flight }
+import ./routine { Card, foot_on, highest_card, long_flight }
 import ./score { Score }
 import ./stage
 import ./strip { Window }
@@ -22,17 +24,16 @@ pub fn show(edit app: App) {
       card_table(app)
       card_keys(edit app)
     }
-    :performance(playing) => {
-      performance(app, playing)
-      performance_keys(edit app)
-    }
+    :performance(playing) => performance(edit app, playing)
+    :curtain => curtain_call(edit app)
+    :house_performance(billing, playing) => house_performance(edit app, billing, playing)
   }
 
   if ui.is_pressed(:char('q')) { ui.quit() }
 }
 
 fn card_table(app: App) {
-  header(app, app.points())
+  header(app.billing, app.house, "Score {app.points()}")
   board.show(app.act)
   ui.canvas((edit frame) => {
     window = Window.around(app.act.routine.beat(), frame.columns)
@@ -60,30 +61,52 @@ fn card_table(app: App) {
     })
   })
 
-  ui.label(
-    "0-9 lay  ←→ pick  Enter lay it  u undo  h hint (-{hint_price})  p perform  q quit",
-    style: look.faint,
-  )
+  key_line("0-9 lay  ←→ pick  Enter lay it  u undo  h hint (-{hint_price})  p perform")
 }
 
-fn performance(app: App, playing: Replay) {
-  header(app, app.points_for(playing.so_far()))
+fn performance(edit app: App, playing: Replay) {
+  header(app.billing, app.house, "Score {app.points_for(playing.so_far())}")
   theater.show(playing)
-  ui.label("{theater.key_help(playing)}  Esc back to the cards  q quit", style: look.faint)
+  next = if app.billing is :gala { "end the show" } else { "next act" }
+  key_line("{theater.key_help(playing)}  Esc back to the cards  n {next}")
+  replay_keys(edit app)
+  if ui.is_pressed(:char('n')) { app.take_bow() }
 }
 
-fn performance_keys(edit app: App) {
-  if edit app.scene is :performance(playing) { theater.keys(edit playing) }
-  if ui.is_pressed(:escape) { app.scene = :cards }
+fn house_performance(edit app: App, billing: Billing, playing: Replay) {
+  header(billing, playing.so_far(), "The house routine")
+  theater.show(playing)
+  key_line("{theater.key_help(playing)}  Esc back")
+  replay_keys(edit app)
 }
 
-fn header(app: App, points: Int) {
+fn replay_keys(edit app: App) {
+  app.control_replay((edit playing) => theater.keys(edit playing))
+  if ui.is_pressed(:escape) { app.leave_replay() }
+}
+
+fn curtain_call(edit app: App) {
+  curtain.show(app.seed, app.outcomes)
+  key_line("1-{Billing.all.size} watch the house routine  a another show")
+  for billing in Billing.all {
+    if is_digit_pressed(Int(billing) + 1) { app.watch_house(billing) }
+  }
+
+  if ui.is_pressed(:char('a')) { app = App.new(app.seed +% 1) }
+}
+
+fn header(billing: Billing, house: Act, status: Str) {
+  title = "Act {Int(billing) + 1} of {Billing.all.size}: {billing.title}"
   ui.row(gap: 2, () => {
-    ui.label(app.billing.title, style: look.strong, width: :fill)
-    ui.label("House {Score.of(app.house).total()}", style: look.faint)
-    ui.label("Score {points}", style: look.strong)
+    ui.label(title, style: look.strong, width: :fill)
+    ui.label("House {Score.of(house).total()}", style: look.faint)
+    ui.label(status, style: look.strong)
   })
 }
+
+fn key_line(keys: Str) { ui.label("{keys}  q quit", style: look.faint) }
+
+fn is_digit_pressed(digit: Card) -> Bool { ui.is_pressed(:char(Char(u8('0' + digit)))) }
 
 fn prompt(act: Act) -> Text {
   if act.is_full() { return "The strip is full. Press p to perform it." }
@@ -116,7 +139,7 @@ fn notice_line(app: App) {
 
 fn card_keys(edit app: App) {
   for card in 0..=highest_card {
-    if ui.is_pressed(:char(Char(u8('0' + card)))) { app.lay(card) }
+    if is_digit_pressed(card) { app.lay(card) }
   }
 
   if ui.is_pressed(:left) { app.move_pick(-1) }

@@ -118,3 +118,35 @@ test "a performance can be paused and stepped, and leaves the cards as they were
   expect player.press("{right}{right}{right}{left}7u").text().contains("Beat 2: her right foot")
   expect player.press("\x1b").text() == screen_after("534")
 }
+
+fn Player.copy_the_house(edit self) { _ = @press(board.digits(@app.house.routine.cards())) }
+
+test "a show has three acts, and ends with their points" (seed: u32) {
+  var player = Player.new(seed), total = 0
+  for billing in Billing.all {
+    expect player.press("").text().contains(billing.title)
+    player.copy_the_house()
+    expect player.press("").text().contains("The strip is full.")
+    total += Score.of(player.app.house).total()
+    _ = player.press("pn")
+  }
+
+  screen = player.press("n").text()
+  expect screen.contains("You scored {total}, and the house {total}.") and not screen.contains("☆")
+}
+
+test "a hint is charged to its own act, and n does nothing until the act is performed" {
+  expect screen_after("n").contains("Act 1 of 3")
+  expect screen_after("hpn").contains("Score 0")
+  expect screen_after("hpnpnpn").contains("You scored -5,")
+}
+
+test "after the curtain, the house routines can be watched and another show begun" {
+  var player = Player.new()
+  watching = player.press("pnpnpn2").text()
+  expect watching.contains("Act 2 of 3") and watching.contains("The house routine")
+  expect player.wait(17s).text().contains("The audience is on its feet!")
+  expect player.press("n\x1b").text().contains("The curtain falls on show 0")
+  _ = player.press("a")
+  expect player.app == App.new(1)
+}
