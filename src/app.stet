@@ -14,7 +14,7 @@ pub const hint_price = 5
 // The answer to the player's last key, when it changed nothing.
 pub type Notice = refused(Card, Refusal) | no_way | nothing_to_hint
 
-pub type Scene = cards | performance(Replay) | curtain | house_performance(Billing, Replay)
+pub type Scene = rules | cards | performance(Replay) | curtain | house_performance(Billing, Replay)
 
 // An act that's over.
 pub data Outcome { billing: Billing, act: Act, house: Act, points: Int }
@@ -100,11 +100,14 @@ pub fn App.perform(edit self) {
 pub fn App.control_replay(edit self, control: fn(edit Replay)) {
   match edit @scene {
     :performance(playing) | :house_performance(_, playing) => control(edit playing)
-    :cards | :curtain => {}
+    :rules | :cards | :curtain => {}
   }
 }
 
-pub fn App.leave_replay(edit self) {
+pub fn App.open_rules(edit self) { @scene = :rules }
+
+// Leaves the rules or a replay.
+pub fn App.go_back(edit self) {
   @scene = if @outcomes.size == Billing.all.size { :curtain } else { :cards }
 }
 

@@ -11,6 +11,7 @@ import ./look
 import ./repertoire { Billing }
 import ./replay { Replay }
 import ./routine { Card, foot_on, highest_card, long_flight }
+import ./rules
 import ./score { Score }
 import ./stage
 import ./strip { Window }
@@ -20,6 +21,7 @@ import ./theater
 // `if ui.is_pressed(…)` or `if ui.every(…)`.
 pub fn show(edit app: App) {
   match app.scene {
+    :rules => rules_page(edit app)
     :cards => {
       card_table(app)
       card_keys(edit app)
@@ -30,6 +32,14 @@ pub fn show(edit app: App) {
   }
 
   if ui.is_pressed(:char('q')) { ui.quit() }
+}
+
+fn rules_page(edit app: App) {
+  rules.show()
+  key_line("Enter play")
+  for key in [tui.Key.enter, :escape, :char(' '), :char('?')] {
+    if ui.is_pressed(key) { app.go_back() }
+  }
 }
 
 fn card_table(app: App) {
@@ -61,7 +71,7 @@ fn card_table(app: App) {
     })
   })
 
-  key_line("0-9 lay  ←→ pick  Enter lay it  u undo  h hint (-{hint_price})  p perform")
+  key_line("0-9 lay  ←→ pick  Enter lay it  u undo  h hint (-{hint_price})  p perform  ? rules")
 }
 
 fn performance(edit app: App, playing: Replay) {
@@ -82,7 +92,7 @@ fn house_performance(edit app: App, billing: Billing, playing: Replay) {
 
 fn replay_keys(edit app: App) {
   app.control_replay((edit playing) => theater.keys(edit playing))
-  if ui.is_pressed(:escape) { app.leave_replay() }
+  if ui.is_pressed(:escape) { app.go_back() }
 }
 
 fn curtain_call(edit app: App) {
@@ -146,6 +156,7 @@ fn card_keys(edit app: App) {
   if ui.is_pressed(:right) { app.move_pick(1) }
   if ui.is_pressed(:char('u')) or ui.is_pressed(:backspace) { app.take_back() }
   if ui.is_pressed(:char('h')) { app.ask_for_hint() }
+  if ui.is_pressed(:char('?')) { app.open_rules() }
   if ui.is_pressed(:char('p')) { app.perform() }
   if ui.is_pressed(:enter) or ui.is_pressed(:char(' ')) {
     if app.picked() is some(card) { app.lay(card) }

@@ -150,3 +150,9 @@ test "after the curtain, the house routines can be watched and another show begu
   _ = player.press("a")
   expect player.app == App.new(1)
 }
+
+test "the rules fit on the screen, and the game is as it was afterward" {
+  page = screen_after("53?")
+  expect page.contains("The table needs a long flight") and page.contains("its score.")
+  expect screen_after("53?4\r") == screen_after("53")
+}
