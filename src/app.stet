@@ -12,7 +12,7 @@ import ./score { Score }
 pub const hint_price = 5
 
 // The answer to the player's last key, when it changed nothing.
-pub type Notice = refused(Card, Refusal) | no_way | nothing_to_hint
+pub type Notice = refused(Card, Refusal) | no_way | already_ready | nothing_to_hint
 
 pub type Scene = rules | cards | performance(Replay) | curtain | house_performance(Billing, Replay)
 
@@ -86,6 +86,7 @@ pub fn App.ask_for_hint(edit self) {
   @notice = none
   if @hint() is not none { return }
   match coach.find_way(@act) {
+    some(way) if coach.straight_into(@act, way.request) is not none => @notice = :already_ready
     some(way) => @hints.push(Way { request: way.request, cards: @act.routine.cards() + way.cards })
     none => @notice = if coach.open_requests(@act).is_empty() { :nothing_to_hint } else { :no_way }
   }

@@ -32,3 +32,12 @@ test "a deal fits its billing, and the same seed repeats it" (seed: u32, billing
     and Set.of(dealt.act.requests).size == billing.request_count
   expect dealt == deal(billing, edit again)
 }
+
+test "following the coach from the first beat meets every request" (seed: u32, billing: Billing) {
+  var rng = random.new(seed), act = deal(billing, edit rng).act
+  while coach.find_way(act) is some(way) {
+    act = act.after(way.cards) else panic("the way can't be laid")
+  }
+
+  expect coach.open_requests(act) == []
+}

@@ -31,6 +31,7 @@ pub fn Dots.height(self) -> F64 { F64(@rows * per_row) }
 
 // The nearest dot, counted from the top left, or none if the point is off the picture.
 fn Dots.dot_at(self, point: Point) -> (Int, Int)? {
+  if @columns == 0 or @rows == 0 { return none }
   x = try point.x.round().to_int(0, @columns * per_column - 1)
   y = try point.y.round().to_int(0, @rows * per_row - 1)
   (x, @rows * per_row - 1 - y)

@@ -127,7 +127,7 @@ fn prompt(act: Act) -> Text {
   beat = act.routine.beat()
   prop = act.routine.on_foot() else return "Beat {beat + 1}: nothing lands, so she rests."
   need = match prop {
-    :barrel => "It needs an odd card."
+    :barrel => "Odd cards only."
     :ball => "Any flight will do."
     :table => "It needs {long_flight} or more."
   }
@@ -140,6 +140,7 @@ fn notice_line(app: App) {
     some(:refused(card, refusal)) =>
       ui.label(hand.explain(app.act, card, refusal), style: Style { color: :red })
     some(:no_way) => ui.label("The coach sees no way from here. Take some cards back.")
+    some(:already_ready) => ui.label("A request is ready. Its cards are beside it, at the top.")
     some(:nothing_to_hint) => ui.label("Every request is met. Now show them a trick of your own.")
     none if app.hint() is some(way) =>
       ui.label("Coach: for {board.title(way.request)}, lay {board.digits(way.cards)}.")

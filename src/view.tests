@@ -44,7 +44,7 @@ fn laid_after(keys: Str) -> List<Int> {
 }
 
 test "a digit lays its card, and u or Backspace takes it back" {
-  expect screen_after("").contains("Beat 1: the barrel is on her left foot. It needs an odd card.")
+  expect screen_after("").contains("Beat 1: the barrel is on her left foot. Odd cards only.")
   expect screen_after("534").contains("Beat 4: nothing lands, so she rests.")
   expect laid_after("5340u\x7f") == [5, 3]
 }
@@ -98,6 +98,7 @@ test "a hint stays while it's followed, and is paid for once" {
 test "a hint that has nothing to offer is free" {
   screen = screen_after("53405340h")
   expect screen.contains("Every request is met.") and screen.contains("Score 49")
+  expect screen_after("h").contains("A request is ready.") and screen_after("h").contains("Score 0")
 }
 
 test "a performance plays by itself, and scores each trick as it's completed" {
@@ -137,8 +138,8 @@ test "a show has three acts, and ends with their points" (seed: u32) {
 
 test "a hint is charged to its own act, and n does nothing until the act is performed" {
   expect screen_after("n").contains("Act 1 of 3")
-  expect screen_after("hpn").contains("Score 0")
-  expect screen_after("hpnpnpn").contains("You scored -5,")
+  expect screen_after("hpn", staircase_seed).contains("Score 0")
+  expect screen_after("hpnpnpn", staircase_seed).contains("You scored -5,")
 }
 
 test "after the curtain, the house routines can be watched and another show begun" {
@@ -155,4 +156,27 @@ test "the rules fit on the screen, and the game is as it was afterward" {
   page = screen_after("53?")
   expect page.contains("The table needs a long flight") and page.contains("its score.")
   expect screen_after("53?4\r") == screen_after("53")
+}
+
+const every_key = "0 1 2 3 4 5 6 7 8 9 u h p n a ?".words().map(key => copy key)
+  + [" ", "\r", "\r\r\r\r", "\x1b", left, right]
+
+test "no line is cut short on a screen of 80 by 24" (seed: u32, choices: List<u8>) {
+  var player = Player.new(seed)
+  for choice in choices.first_items(60) {
+    expect not player.press(every_key[choice % every_key.size]).text().contains("…")
+  }
+}
+
+test "any keys work on a screen of any size" (seed: u32, choices: List<u8>, columns: u8, rows: u8) {
+  var player = Player.new(seed, (columns, rows))
+  for choice in choices.first_items(30) {
+    _ = player.press(every_key[choice % every_key.size])
+    _ = player.wait(tick_length)
+  }
+}
+
+test "a screen with no room for the arcs still shows the cards" {
+  var player = Player.new(size: (60, 17))
+  expect player.press("5").text().contains("Beat 2: the ball")
 }
