@@ -14,7 +14,7 @@ data Options {
   seed: u32?,  // deal the show that has this number
 }
 
-Options is cli.Cli { seed as "--seed N" }
+Options is cli.Cli { seed as "SHOW" }
 
 // A show that the player didn't choose gets a number that's short enough to pass on.
 const random_seeds = 100_000

@@ -1,11 +1,20 @@
-// Types into the built program, PROGRAM, on a terminal of its own, and checks what it draws.
-//
-// Keep this to starting, a key or two and quitting. Test whole screens with a ui.Session.
+// Plays a whole show in the built program, PROGRAM, on a terminal of its own.
 import exec
 import net
 import settings
 import tasks
 import extra/tui
+
+// What to type, and what the screen should then show. The last act fills the longest strip.
+const show_42: List<(Text, Text)> = [
+  ("\r", "Beat 1: the barrel"),
+  ("4", "back to the same foot"),
+  ("34630630", "Bravo!"),
+  ("p", "Beat 2: her right foot kicks the ball"),
+  ("n358130813061507041704170", "Score 115"),
+  ("pn525125251236411364113451519905000073", "Score 174"),
+  ("pn", "You scored 332, and the house 366."),
+]
 
 // Plays the program's output on `screen`, which is a terminal emulator, until that shows `text`.
 fn wait_for(terminal: net.Conn, edit screen: tui.Pane, text: Str) {
@@ -25,15 +34,15 @@ fn main() {
     input_permit: exec.any_input(),
   }
 
-  // To pass arguments, write "{program} ARG" in place of `program`.
-  :started(child) = exec.start(program, options) else panic("it didn't start")
+  :started(child) = exec.start("{program} 42", options) else panic("it didn't start")
   terminal = Exec.stream(child, :input) else panic("it has no terminal")
   var screen = tui.Pane.new(80, 24, 0)
   wait_for(terminal, edit screen, "The Foot Juggler's Cards")
-  terminal.add("\r".bytes)
-  wait_for(terminal, edit screen, "Beat 1:")
-  terminal.add("\r".bytes)
-  wait_for(terminal, edit screen, "Beat 2:")
+  for (keys, text) in show_42 {
+    terminal.add(keys.bytes)
+    wait_for(terminal, edit screen, text)
+  }
+
   terminal.add("q".bytes)
 
   // Read to the end, since it can't end while the terminal's buffer is full.
