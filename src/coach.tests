@@ -1,4 +1,4 @@
-import arrays
+import ./act { Hand }
 import ./helpers { act_of, cards_of, routine_from, trick_of }
 
 const plenty = "123456789".repeat(8)
@@ -31,7 +31,8 @@ test "there's no way once every request is met, or without the cards" {
 
 test "a way can always be laid, and meets its request" (choices: List<u8>, hand: [u8; 10]) {
   laid = routine_from(choices.first_items(20)).cards()
-  var dealt = arrays.map(hand, count => Size(count % 5))
+  var dealt: Hand = [0; 10]
+  for card, count in hand { dealt[card] = count % 5 }
   for card in laid { dealt[card] += 1 }
   requests = ["630", "7401", "51", "55500"].map(digits => trick_of(digits))
   act = Act.new(30, dealt, requests).after(laid) else panic("the routine can't be laid")

@@ -45,22 +45,13 @@ pub proof fn same_trick_wherever_it_starts(pattern: [Card], start: Size) {
   shifted = turned(pattern, start)
   prove every k in 0..size {
     turned(shifted, k) == turned(pattern, wrapped(start + k, size))
-  } by {
-    turns_add(pattern, start, k)
   }
 
   prove every k in 0..size {
     turned(pattern, k) == turned(shifted, wrapped(k + size - start, size))
-  } by {
-    turns_add(pattern, start, wrapped(k + size - start, size))
   }
 }
 
 spec fn wrapped(start: Int, size: Int) -> Int {
   if start < size { start } else { start - size }
-}
-
-proof fn turns_add(pattern: [Int], a: Int, b: Int) {
-  require 0 <= a < pattern.size, 0 <= b < pattern.size
-  claim turned(turned(pattern, a), b) == turned(pattern, wrapped(a + b, pattern.size))
 }
