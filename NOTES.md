@@ -14,3 +14,13 @@
 5. A card is highlighted only if it's safe, and every safe card that I hold is highlighted and can be laid.
 6. I never lay a card that I don't hold, and taking one back puts everything as it was.
 7. The cards that I'm dealt can always meet all of the audience's requests.
+
+## Other rules
+- The acts have 16, 24 and 36 beats, and 1, 2 and 3 requests. The whole hand is dealt face up: the house routine's cards and 8 spares.
+- A pattern of one card has to come four times to count. Rests alone are never a trick, and 5151 is 51 twice.
+- A passage runs for as long as its pattern does, even partway round. Passages of different tricks may overlap, and each scores.
+- Any pattern that repeats is a trick, even one that couldn't be kept up for ever.
+- A throw may land after the strip's end, but not on another object's beat. In the replay she keeps whatever lands after her last card, piled on her feet.
+- An act may be performed, and left, before its strip is full. Once it's left, it can't be changed.
+- A hint is free if it finds no way, or only one that's already on the screen. Taking cards back doesn't refund it, so a score can be negative.
+- "Another show" deals the show with the next number.
