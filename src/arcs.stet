@@ -34,6 +34,9 @@ pub fn Flight.altitude(self, progress: F64) -> F64 {
 // Enough straight pieces to make the longest arc look smooth.
 const pieces = 24
 
+// In dots. On a tall screen, arcs that used all of the room would be spikes.
+const highest_arc = 48.0
+
 // Draws the routine's arcs, and a dotted one for the card that's about to be laid.
 pub fn draw_plan(edit frame: Frame, routine: Routine, picked: Card?, window: Window) {
   var picture = Dots.new(frame)
@@ -78,7 +81,10 @@ fn curve(flight: Flight, progress: F64, window: Window, height: F64) -> List<Poi
 
 fn place(flight: Flight, progress: F64, window: Window, height: F64) -> Point {
   (from, to) = (middle_of(flight.from, window), middle_of(flight.to, window))
-  Point { x: from + (to - from) * progress, y: flight.altitude(progress) * (height - 1.0) }
+  Point {
+    x: from + (to - from) * progress,
+    y: flight.altitude(progress) * min(height - 1.0, highest_arc),
+  }
 }
 
 // The dot above a beat's card.
