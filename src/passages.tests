@@ -30,19 +30,23 @@ test "passages may overlap, or lie inside one another" {
   expect found_in("1111511115") == ["1 0..4", "1 5..9", "51111 0..10"]
 }
 
-// Few kinds of card make repeats likely.
-type FewCards = Int where 0 <= it <= 2
-
 fn shortest_period(stretch: [Card]) -> Int {
   var period = 1
   while stretch[period..] != stretch[..stretch.size - period] { period += 1 }
   period
 }
 
+// Names a trick without using Trick: it's the largest number of its length in the pattern written
+// twice.
+fn plain_name(pattern: [Card]) -> Text {
+  twice = pattern.map(card => "{card}").join("").repeat(2)
+  names = List.filled_by(pattern.size, at => copy twice[at..at + pattern.size])
+  names.max() else panic("a pattern has a card")
+}
+
 // This model tries every stretch of beats, and keeps those that can't be made longer.
-test "finds just what a search of every stretch finds" (drawn: List<FewCards>) {
-  cards = drawn.first_items(40).map(card => Card(card))
-  var expected = List<Passage>()
+fn expect_what_a_plain_search_finds(cards: [Card]) {
+  var expected = List<(Int, Int, Text)>()
   for start in 0..cards.size {
     for end in start + 4..=cards.size {
       stretch = cards[start..end]
@@ -50,10 +54,34 @@ test "finds just what a search of every stretch finds" (drawn: List<FewCards>) {
       can_grow = (start > 0 and shortest_period(cards[start - 1..end]) == period)
         or (end < cards.size and shortest_period(cards[start..end + 1]) == period)
       if stretch.size >= 2 * period and stretch.sum() > 0 and not can_grow {
-        expected.push(Passage { start, end, trick: Trick.of(stretch[..period]) })
+        expected.push((start, end, plain_name(stretch[..period])))
       }
     }
   }
 
-  expect find(cards).sorted_by(passage => (passage.start, passage.end)) == expected
+  found = find(cards).map(passage => (Int(passage.start), Int(passage.end), "{passage.trick}"))
+  expect found.sorted() == expected
+}
+
+// Few kinds of card make repeats likely.
+type FewCards = Int where 0 <= it <= 2
+
+test "finds just what a search of every stretch finds" (drawn: List<FewCards>) {
+  expect_what_a_plain_search_finds(drawn.first_items(40).map(card => Card(card)))
+}
+
+// With all ten cards, repeats have to be planted. Some of these stop just short of counting.
+data Planted { pattern: Pattern, extra_beats: ExtraBeats }
+type Pattern = List<Card> where 1 <= it.size <= 6
+type ExtraBeats = Int where -2 <= it <= 4
+
+test "finds the same on a strip that has any of the cards" (planted: [Planted; 4]) {
+  expect_what_a_plain_search_finds(planted.flat_map(run => {
+    period = run.pattern.size
+    List.filled_by(2 * period + run.extra_beats, beat => run.pattern[beat % period])
+  }))
+}
+
+test "a pattern can be half as long as the longest strip" {
+  expect found_in("012345678987654321".repeat(2)) == ["987654321012345678 0..36"]
 }
