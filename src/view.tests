@@ -63,20 +63,99 @@ test "the arrows move among the safe cards, and Enter lays one" {
   expect laid_after("{left}{right}{right}{left} ") == [3]
 }
 
-test "the highlighted cards are just those that the game accepts" (seed: u32, choices: List<u8>) {
-  var player = Player.new(seed)
-  for choice in choices.first_items(20) {
-    highlighted = cards_of(ui.highlighted_text(player.press("")).words().list().join(""))
-    for card in 0..=9 {
-      var trial = copy player.app
-      trial.lay(card)
-      expect (trial.act.routine.beat() > player.app.act.routine.beat()) == highlighted.has(card)
+fn Player.highlighted(edit self) -> List<Card> {
+  cards_of(ui.highlighted_text(@press("")).words().list().join(""))
+}
+
+// Presses each digit in turn, and takes back those that were laid.
+fn Player.accepted(edit self) -> List<Card> {
+  var accepted = List<Card>()
+  before = @app.act
+  for card in 0..=9 {
+    _ = @press("{card}")
+    if @app.act.routine.cards() == before.routine.cards() + [card] {
+      accepted.push(card)
+      _ = @press("u")
     }
 
-    _ = player.press(
-      if highlighted.is_empty() { "u" } else { "{highlighted[choice % highlighted.size]}" }
-    )
+    expect @app.act == before
   }
+
+  accepted
+}
+
+// Lays the safe card that `choice` picks, or takes one back if there's none.
+fn Player.play(edit self, choice: u8) {
+  safe = @app.act.safe_cards()
+  _ = @press(if safe.is_empty() { "u" } else { "{safe[choice % safe.size]}" })
+}
+
+fn Player.skip_to(edit self, billing: Billing) {
+  _ = @press("pn".repeat(Int(billing)))
+  expect @app.billing == billing
+}
+
+// The whole hand fits on a screen of 60 by 17.
+type Columns = Int where 60 <= it <= 250
+type Rows = Int where 17 <= it <= 80
+
+test "the highlighted cards are just those that the game accepts" (
+  seed: u32,
+  choices: List<u8>,
+  columns: Columns,
+  rows: Rows,
+) {
+  var player = Player.new(seed)
+  player.skip_to(each(Billing.all))
+  for choice in choices.first_items(40) {
+    accepted = cards_of("0123456789").filter(card => {
+      var trial = copy player.app
+      trial.lay(card)
+      trial.act.routine.beat() > player.app.act.routine.beat()
+    })
+
+    for size in [(Int(columns), Int(rows)), (80, 24)] {
+      player.session.resize(size)
+      expect player.highlighted() == accepted
+    }
+
+    player.play(choice)
+  }
+}
+
+test "on every beat of a show, a card is highlighted just when its key lays it" {
+  var player = Player.new(42, each((60, 17), (80, 24), (200, 60)))
+  for billing in Billing.all {
+    expect player.app.billing == billing
+    for card in player.app.house.routine.cards() {
+      expect player.highlighted() == player.accepted()
+      _ = player.press("h{right}")
+      expect player.highlighted() == player.app.act.safe_cards()
+      _ = player.press("{card}")
+    }
+
+    expect player.app.act.is_full() and player.highlighted() == [] and player.accepted() == []
+    _ = player.press("pn")
+  }
+}
+
+test "a screen that's too small for the hand never highlights an unsafe card" {
+  var player = Player.new(42)
+  player.skip_to(:gala)
+  _ = player.press("5")
+  safe = player.accepted()
+  for columns in 0..=80 {
+    for rows in 0..=24 {
+      player.session.resize((columns, rows))
+      expect player.highlighted().all(card => safe.has(card))
+    }
+  }
+}
+
+test "nothing is highlighted where no card can be laid" {
+  var player = Player.new()
+  _ = player.press(each("5?", "5p", "pnpnpn", "pnpnpn3"))
+  expect player.highlighted() == [] and player.accepted() == []
 }
 
 test "a request is ready when it can be laid straight off, and scores once it has been" {
