@@ -25,6 +25,12 @@ pub spec fn is_playable(act: Act, card: Card) -> Bool {
     and (card == 0 or act.routine.steps.count(step => step.card == card) < act.dealt[card])
 }
 
+// `later` is the same act, with these cards added to its strip.
+pub spec fn follows(act: Act, cards: [Int], later: Act) -> Bool {
+  later.routine.cards() == act.routine.cards() + cards
+    and (later.beats, later.dealt, later.requests) == (act.beats, act.dealt, act.requests)
+}
+
 pub fn Act.new(beats: Size, dealt: Hand, take requests: List<Trick>) -> Act {
   Act { beats, dealt, requests, routine: Routine.new() }
 }
@@ -72,8 +78,12 @@ pub fn Act.take_back(edit self) { @routine.take_back() }
 
 // The act as it would be after laying these cards, or none if one of them would be refused.
 pub fn Act.after(self, cards: [Card]) -> Act? {
+  claim if result is some(later) { follows(self, cards, later) }
+
   var next = copy self
-  for card in cards {
+  for at, card in cards {
+    invariant follows(self, cards[..at], next)
+
     next.lay(card) catch _ { return none }
   }
 

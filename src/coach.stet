@@ -2,13 +2,17 @@
 import ./act { Act }
 import ./passages
 import ./routine { Card, Prop }
-import ./score { Score }
+import ./score { Score, is_performed }
 import ./trick { Trick }
 
 // Cards to lay next, after which this request has been met.
 pub data Way { request: Trick, cards: List<Card> }
 
 pub fn open_requests(act: Act) -> List<Trick> {
+  claim every trick: Trick {
+    result.has(trick) == (act.requests.has(trick) and not is_performed(act.routine.cards(), trick))
+  }
+
   score = Score.of(act)
   act.requests.filter(request => not score.has(request))
 }

@@ -1,10 +1,11 @@
 // Deals an act. The dealer first works out a routine of her own that meets every request, and then
 // hands over its cards, so no deal is impossible.
 import random { Rng }
-import ./act { Act, Hand }
+import ./act { Act, Hand, follows }
 import ./coach
 import ./repertoire { Billing }
 import ./routine { Card, highest_card }
+import ./score { is_performed }
 import ./trick { Trick }
 
 // Cards beyond those of the house routine, which leave room for the player's own ideas.
@@ -14,6 +15,12 @@ const spare_cards = 8
 pub data Deal { act: Act, house: Act }
 
 pub fn deal(billing: Billing, edit rng: Rng) -> Deal {
+  // The house has the player's hand and strip, and performs every request. This rests on the checks
+  // in `deal_for`, and it's only tested that they pass.
+  spec cards = result.house.routine.cards()
+  claim follows(result.act, cards, result.house)
+  claim every request in result.act.requests { is_performed(cards, request) }
+
   requests = rng.sample(billing.favorites(), billing.request_count)
   deal_for(billing.beats, requests, edit rng)
 }

@@ -15,6 +15,16 @@ fn expect_winnable(dealt: Deal) {
   expect dealt.act.requests.all(request => Score.of(played).has(request))
 }
 
+// The act after following the coach for as long as she sees a way.
+fn coached(start: Act) -> Act {
+  var act = start
+  while coach.find_way(act) is some(way) {
+    act = act.after(way.cards) else panic("the way can't be laid")
+  }
+
+  act
+}
+
 // The seed only matters once the requests have been met, so this covers every deal.
 test "whatever an audience asks for can be done with the cards dealt" {
   billing = each(Billing.all)
@@ -33,11 +43,18 @@ test "a deal fits its billing, and the same seed repeats it" (seed: u32, billing
   expect dealt == deal(billing, edit again)
 }
 
-test "following the coach from the first beat meets every request" (seed: u32, billing: Billing) {
-  var rng = random.new(seed), act = deal(billing, edit rng).act
-  while coach.find_way(act) is some(way) {
-    act = act.after(way.cards) else panic("the way can't be laid")
+// Every deal has at least the cards with which the house meets the requests.
+test "the coach leads through every set of requests with no card to spare" {
+  billing = each(Billing.all)
+  for requests in selections(billing.favorites(), billing.request_count) {
+    rehearsal = coached(Act.new(billing.beats, [billing.beats; 10], requests))
+    var hand: Hand = [0; 10]
+    for card in rehearsal.routine.cards() { hand[card] += 1 }
+    expect coach.open_requests(coached(Act.new(billing.beats, hand, requests))) == []
   }
+}
 
-  expect coach.open_requests(act) == []
+test "following the coach from the first beat meets every request" (seed: u32, billing: Billing) {
+  var rng = random.new(seed)
+  expect coach.open_requests(coached(deal(billing, edit rng).act)) == []
 }
