@@ -76,13 +76,29 @@ pub fn Act.lay(edit self, card: Card) {
 // Returns the last card to the hand, if one has been laid.
 pub fn Act.take_back(edit self) { @routine.take_back() }
 
+// `lay`, in a form that claims can call.
+fn with_card(act: Act, card: Card) -> Act? {
+  var next = act
+  next.lay(card) catch _ { return none }
+  next
+}
+
+// What comes of laying these cards one at a time.
+pub spec fn with_cards(act: Act, cards: [Card]) -> Act? {
+  last = cards.last() else return act
+  with_card(try with_cards(act, cards[..cards.size - 1]), last)
+}
+
 // The act as it would be after laying these cards, or none if one of them would be refused.
 pub fn Act.after(self, cards: [Card]) -> Act? {
-  claim if result is some(later) { follows(self, cards, later) }
+  claim if result is some(later) {
+    follows(self, cards, later) and with_cards(self, cards) == later
+  }
 
   var next = copy self
   for at, card in cards {
     invariant follows(self, cards[..at], next)
+    invariant with_cards(self, cards[..at]) == next
 
     next.lay(card) catch _ { return none }
   }

@@ -1,7 +1,7 @@
 // The state of the game, and what the player can do to it. This module knows nothing about the
 // screen.
 import random
-import ./act { Act, Refusal, is_playable }
+import ./act { Act, Refusal, follows, is_playable }
 import ./coach { Way }
 import ./dealer
 import ./repertoire { Billing }
@@ -59,6 +59,8 @@ pub fn App.move_pick(edit self, steps: Int) {
 }
 
 pub fn App.lay(edit self, card: Card) {
+  claim if is_playable(old @act, card) { follows(old @act, [card], @act) } else { @act == old @act }
+
   @notice = none
   @act.lay(card) catch refusal { @notice = :refused(card, refusal) }
 }
@@ -83,6 +85,11 @@ pub fn App.hint(self) -> Way? {
 
 // The player pays only if this shows them something new.
 pub fn App.ask_for_hint(edit self) {
+  claim @act == old @act
+  claim if (old self).points() returns before and @points() returns after {
+    before - after == if (old self).hint() is none and @hint() is not none { 5 } else { 0 }
+  }
+
   @notice = none
   if @hint() is not none { return }
   match coach.find_way(@act) {

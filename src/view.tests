@@ -174,6 +174,33 @@ test "a hint stays while it's followed, and is paid for once" {
   expect screen_after("h34630630", staircase_seed).contains("Score 38")
 }
 
+// The cards that the screen gives after `label`, for each line that has it.
+fn offers(screen: Str, label: Str) -> List<Text> {
+  screen.lines().filter_map(line => {
+    rest = try line.cut_text(label).1
+    copy (try rest.words().first()).trim_suffix(".")
+  })
+}
+
+test "typing the cards of a hint or a ready request earns a Bravo" (
+  seed: u32,
+  billing: Billing,
+  choices: List<u8>,
+) {
+  var player = Player.new(seed)
+  player.skip_to(billing)
+  for choice in choices.first_items(20) {
+    screen = player.press("h").text()
+    for cards in offers(screen, ", lay ") + offers(screen, "ready: ") {
+      var trial = Player { app: player.app, session: ui.Session.new((80, 24)) }
+      expect trial.press(cards).text().count("Bravo!") > screen.count("Bravo!")
+      expect trial.app.act.routine.cards() == player.app.act.routine.cards() + cards_of(cards)
+    }
+
+    if choice % 5 == 4 { _ = player.press("u") } else { player.play(choice) }
+  }
+}
+
 test "a hint that has nothing to offer is free" {
   screen = screen_after("53405340h")
   expect screen.contains("Every request is met.") and screen.contains("Score 49")
