@@ -23,6 +23,13 @@ It's drawn for 80 columns by 24 rows or more, in a font that has Braille charact
 ## Scoring
 Each trick scores once in an act: the cards of its best passage, added up. A request earns 25 more, and a full strip earns 10. The house has played the same hand and met every request. Its score is the one to beat, and you can watch its routines after the show.
 
+## The coach
+"The coach sees no way" doesn't mean that there's none. Once you leave her route she can miss a way at any point, even after one card and with a nearly full hand. She then charges nothing. There are two causes:
+- She tries only one route to each position of the objects, and it may spend the last of a card that's needed later. In show 12, after `95`, she sees no way with 16 cards in hand, though `90002061360360` meets the request.
+- She won't lead into a trick with cards that any open request needs, even one that's out of reach. This is common when several are open. In the second act of show 134, after `5`, she sees no way, though `2616117401740` meets a request.
+
+A hint is for one request, and once you've left her route, following it may put the others out of reach.
+
 ## What's proved
 - No two objects ever land on the same beat.
 - Every object is always on a foot or due to land, and is kicked exactly when it comes down.
@@ -35,7 +42,7 @@ Each trick scores once in an act: the cards of its best passage, added up. A req
 ## What's only tested or checked
 - That every passage is found and named as the right trick, wherever it is on the strip, is tested against a plain search. Scoring is tested.
 - That the hand can meet every request is checked on every deal, and tested for every set of requests.
-- The hints, the replay and the screens are tested. When few cards are left, the coach can miss a way that exists.
+- The hints, the replay and the screens are tested.
 
 ## The code
 In src/, routine, act, trick, passages and score have the rules. repertoire, dealer and coach set the puzzles. app and replay hold the game's state. view has the keys, and lays out what the other modules draw.

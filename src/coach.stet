@@ -67,7 +67,8 @@ pub fn straight_into(act: Act, trick: Trick) -> List<Card>? {
 // only cards that no open request needs.
 //
 // The search visits each position of the objects once, whatever cards were spent to reach it. That
-// keeps it quick, but when the hand is nearly empty it can miss a way.
+// keeps it quick, but it can miss a way even with a nearly full hand: the first route to a position
+// may spend the last of a card that's needed later, where another route wouldn't.
 pub fn find_way(act: Act) -> Way? {
   claim if result is some(way) {
     act.requests.has(way.request) and not is_performed(act.routine.cards(), way.request)

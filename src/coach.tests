@@ -1,5 +1,8 @@
+import random
 import ./act { Hand }
+import ./dealer
 import ./helpers { act_of, cards_of, routine_from, trick_of }
+import ./repertoire { Billing }
 
 const plenty = "123456789".repeat(8)
 
@@ -39,4 +42,77 @@ test "a way can always be laid, and meets its request" (choices: List<u8>, hand:
   way = find_way(act) else return
   finished = act.after(way.cards) else panic("the way can't be laid")
   expect not Score.of(act).has(way.request) and Score.of(finished).has(way.request)
+}
+
+// Goes round the trick from each of its cards in turn, until it scores or a card is refused.
+fn can_go_straight_into(act: Act, trick: Trick) -> Bool {
+  period = trick.cards.size
+  for start in 0..period {
+    var trial = copy act
+    for beat in 0..2 * period {
+      trial.lay(trick.cards[(start + beat) % period]) catch _ { break }
+    }
+
+    if Score.of(trial).has(trick) { return true }
+  }
+
+  false
+}
+
+// Tries every run of up to `throws` cards, and skips none for leaving the objects as another did.
+fn can_lead_into(act: Act, trick: Trick, throws: Int) -> Bool {
+  if can_go_straight_into(act, trick) { return true }
+  throws > 0 and cards_of("0123456789").any(card => {
+    act.after([card]) is some(next) and can_lead_into(next, trick, throws - 1)
+  })
+}
+
+type Room = Int where 0 <= it <= 4
+
+test "with cards enough, the coach finds a way just when the strip has room for one" (
+  choices: List<u8>,
+  billing: Billing,
+  pick: u8,
+  room: Room,
+) {
+  laid = routine_from(choices.first_items(12)).cards()
+  request = billing.favorites()[pick % billing.favorites().size]
+  beats = laid.size + room + 2 * request.cards.size
+  act = Act.new(beats, [99; 10], [request]).after(laid) else panic("the routine can't be laid")
+  is_possible = not Score.of(act).has(request) and can_lead_into(act, request, room)
+  expect (find_way(act) is not none) == is_possible
+}
+
+test "anywhere in a real deal, the coach sees a request that's ready or one spare card away" (
+  seed: u32,
+  billing: Billing,
+) {
+  var rng = random.new(seed), act = dealer.deal(billing, edit rng).act
+  while rng.choice(act.safe_cards()) is some(chosen) {
+    open = open_requests(act)
+    spares = act.safe_cards().filter(card => {
+      needed = open.sum(request => 2 * request.cards.count(it => it == card))
+      if act.held(card) is some(held) { held > needed } else { true }
+    })
+
+    for request in open {
+      is_ready = can_go_straight_into(act, request)
+      expect (straight_into(act, request) is not none) == is_ready
+      is_near =
+        spares.any(card => act.after([card]) is some(next) and can_go_straight_into(next, request))
+      if is_ready or is_near { expect find_way(act) is not none }
+    }
+
+    act.lay(chosen)
+  }
+}
+
+test "the coach can take over from any beat of the house routine" (seed: u32, billing: Billing) {
+  var rng = random.new(seed)
+  dealt = dealer.deal(billing, edit rng)
+  var act = dealt.act
+  for card in dealt.house.routine.cards() {
+    expect (find_way(act) is none) == open_requests(act).is_empty()
+    act.lay(card)
+  }
 }

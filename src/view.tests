@@ -207,6 +207,14 @@ test "a hint that has nothing to offer is free" {
   expect screen_after("h").contains("A request is ready.") and screen_after("h").contains("Score 0")
 }
 
+// These are the limits that README.md gives, so change it too if the coach learns these ways.
+test "the coach can miss a way with a nearly full hand, and then charges nothing" {
+  (seed, keys, way) = each((12, "95", "90002061360360"), (134, "pn5", "2616117401740"))
+  missed = screen_after("{keys}h", u32(seed))
+  expect missed.contains("The coach sees no way") and missed.contains("Score 0")
+  expect screen_after("{keys}{way}", u32(seed)).contains("Bravo!")
+}
+
 test "a performance plays by itself, and scores each trick as it's completed" {
   var player = Player.new()
   expect player.press("53405340p").text().contains("Score 0")
