@@ -45,3 +45,10 @@ fn verdict(points: Int, house: Int) -> Str {
     "Back to the practice mat."
   }
 }
+
+test verdict {
+  101, 100 => "She tops the bill!"
+  100, 100 => "She's asked back for next season."
+  50, 100  => "She's asked back for next season."
+  49, 100  => "Back to the practice mat."
+}

@@ -1,3 +1,4 @@
+import ./helpers { cards_of }
 import ./score { Score }
 
 // Every list of `count` different tricks, in every order.
@@ -41,6 +42,12 @@ test "a deal fits its billing, and the same seed repeats it" (seed: u32, billing
   expect dealt.act.beats == billing.beats
     and Set.of(dealt.act.requests).size == billing.request_count
   expect dealt == deal(billing, edit again)
+}
+
+test "the hand is the house routine's cards and 8 spares" (seed: u32, billing: Billing) {
+  var rng = random.new(seed)
+  house = deal(billing, edit rng).house
+  expect cards_of("0123456789").filter_map(card => house.held(card)).sum() == 8
 }
 
 // Every deal has at least the cards with which the house meets the requests.

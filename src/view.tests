@@ -234,6 +234,12 @@ test "a performance can be paused and stepped, and leaves the cards as they were
   expect player.press("\x1b").text() == screen_after("534")
 }
 
+test "the applause tells an unmet request from no trick at all" {
+  to_the_end = "p{right.repeat(20)}"
+  expect screen_after("534{to_the_end}").contains("Somebody coughs.")
+  expect screen_after("384900900{to_the_end}", staircase_seed).contains("a request went unmet.")
+}
+
 fn Player.copy_the_house(edit self) { _ = @press(board.digits(@app.house.routine.cards())) }
 
 test "a show has three acts, and ends with their points" (seed: u32) {
@@ -254,6 +260,11 @@ test "a hint is charged to its own act, and n does nothing until the act is perf
   expect screen_after("n").contains("Act 1 of 3")
   expect screen_after("hpn", staircase_seed).contains("Score 0")
   expect screen_after("hpnpnpn", staircase_seed).contains("You scored -5,")
+}
+
+test "the curtain stars only the requests that were met" {
+  screen = screen_after("53405340pnpnpn")
+  expect screen.contains("★ 5340 Market Day") and (screen.count("★"), screen.count("☆")) == (1, 5)
 }
 
 test "after the curtain, the house routines can be watched and another show begun" {
