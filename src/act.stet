@@ -97,7 +97,6 @@ pub fn Act.after(self, cards: [Card]) -> Act? {
 
   var next = copy self
   for at, card in cards {
-    invariant follows(self, cards[..at], next)
     invariant with_cards(self, cards[..at]) == next
 
     next.lay(card) catch _ { return none }

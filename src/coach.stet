@@ -35,7 +35,6 @@ fn passage_of(trick: Trick, start: Size) -> List<Card> {
     beat => trick.cards[(start + beat) % period],
   )
   prove run[..period] == turned(trick.cards, start)
-  prove every beat in period..run.size { run[beat] == run[beat - period] }
   run
 }
 
@@ -50,7 +49,6 @@ pub fn straight_into(act: Act, trick: Trick) -> List<Card>? {
   for done in reverse 0..passages.beats_to_count(trick.cards.size) {
     for run in runs {
       if laid.last_items(done) == run[..done] and act.after(run[done..]) is not none {
-        prove laid + run[done..] == laid[..laid.size - done] + run
         prove if counts_as_trick(trick.cards) { is_performed(laid + run[done..], trick) } by {
           performed_after(laid[..laid.size - done], run, trick)
         }

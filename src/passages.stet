@@ -63,13 +63,7 @@ pub fn find(cards: [Card]) -> List<Passage> {
 
   var found = List<Passage>()
   for period in 1..=cards.size / 2 {
-    invariant every passage in found { is_passage(cards, passage) }
-    invariant every passage: Passage {
-      if is_passage(cards, passage) and passage.trick.cards.size < period { found.has(passage) }
-    }
-
     for start in 0..cards.size - period {
-      invariant every passage in found { is_passage(cards, passage) }
       invariant every passage: Passage {
         if is_passage(cards, passage)
             and (passage.trick.cards.size, passage.start) < (period, start) {

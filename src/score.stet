@@ -103,7 +103,6 @@ pub proof fn scores_wherever_it_starts(
   require act.routine.cards() == before + pattern + pattern + after
   claim Score.of(act).has(trick)
 
-  prove act.routine.cards()[before.size..before.size + pattern.size] == pattern
   prove performs(act.routine.cards(), trick, before.size, before.size + 2 * pattern.size)
 }
 

@@ -70,7 +70,6 @@ pub proof fn a_pattern_names_one_trick(pattern: [Card], trick: Trick) {
   claim (Trick.of(pattern) == trick) == is_turn_of(pattern, trick.cards)
 
   named = Trick.of(pattern)
-  turn_back(named.cards, pattern)
   if is_turn_of(pattern, trick.cards) {
     turn_twice(named.cards, pattern, trick.cards)
     turn_back(named.cards, trick.cards)

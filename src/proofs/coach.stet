@@ -5,8 +5,6 @@ proof fn performed_after(before: [Card], run: [Card], trick: Trick) {
   require performs(run, trick, 0, run.size), before.size + run.size <= 1 << 56
   claim is_performed(before + run, trick)
 
-  period = trick.cards.size
-  prove (before + run)[before.size..before.size + period] == run[..period]
   prove performs(before + run, trick, before.size, before.size + run.size)
 }
 
@@ -16,6 +14,5 @@ proof fn laid_in_two_goes(act: Act, first: [Card], between: Act, second: [Card])
 
   if second.size > 0 {
     laid_in_two_goes(act, first, between, second[..second.size - 1])
-    prove (first + second)[..first.size + second.size - 1] == first + second[..second.size - 1]
   }
 }

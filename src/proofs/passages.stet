@@ -18,6 +18,7 @@ proof fn lies_in_a_passage(cards: [Card], trick: Trick, start: Size, end: Size) 
   } else if end < cards.size and cards[end] == cards[end - period] {
     lies_in_a_passage(cards, trick, start, end + 1)
   } else {
+    // It can't grow in either direction, so it's a passage already.
     prove is_passage(cards, Passage { start, end, trick })
   }
 }
@@ -33,6 +34,7 @@ proof fn turns_count_alike(pattern: [Int], other: [Int]) {
     counts_if_a_turn_does(other, k)
   }
 
+  // The same holds the other way round, since each is a turn of the other.
   prove every k in 0..pattern.size {
     if counts_as_trick(turned(pattern, k)) { counts_as_trick(pattern) }
   } by {
