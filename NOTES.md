@@ -5,6 +5,7 @@
 - **How do three objects start on two feet?** The barrel is on the left foot for beat 1, the ball is on the right for beat 2, and the table is already in the air, due on beat 3.
 - **Does "safe" look ahead?** No. A card is safe if this throw is. Some throw is always safe, but the player may have used up its cards, and then takes cards back or bows early.
 - **Is "wherever it starts" a place on the strip, or a place in the pattern?** Both. 630, 306 and 063 are one trick, on any beat and either foot. 603 is another.
+- **Should the coach find every way?** The spec has no coach, and she doesn't: README.md gives her limits. Finding every way would take a search over hands as well as positions, and she'd sometimes advise spending one request's cards on another.
 
 ## Rules that must always hold
 1. No two objects ever land on the same beat.
@@ -14,6 +15,8 @@
 5. A card is highlighted only if it's safe, and every safe card that I hold is highlighted and can be laid.
 6. I never lay a card that I don't hold, and taking one back puts everything as it was.
 7. The cards that I'm dealt can always meet all of the audience's requests.
+8. A trick scores once in an act, and a request is met exactly when its trick is on the strip.
+9. The cards of a hint, or of a "ready" request, can be laid and meet that request.
 
 ## Other rules
 - The acts have 16, 24 and 36 beats, and 1, 2 and 3 requests. The whole hand is dealt face up: the house routine's cards and 8 spares.

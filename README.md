@@ -37,12 +37,19 @@ A hint is for one request, and once you've left her route, following it may put 
 - A card can be laid exactly when it's safe, you hold it and the strip has room. The list of cards to highlight has just those. Drawing that list, and reading the keys, are only tested.
 - No card is laid more often than it was dealt. Taking one back leaves the hand, the strip and the landings as they were.
 - A pattern is the same trick whichever of its cards it starts on, and two patterns are the same trick only in that way.
-- Every passage that's found really repeats, at least twice round and for at least four beats.
+- A trick is *performed* when its cards go round at least twice and for at least four beats, from any of them and on any beat. Rests alone aren't a trick, and nor is a shorter pattern repeated. Every performance is found, at its full length and as the right trick, and nothing else is.
+- A trick scores, and a request is met, exactly when it has been performed. No later card can undo that.
+- Each trick scores once in an act: the cards of its best passage added up, and 25 more if it was requested. Before hints, the act's score is the sum of those, and 10 for a full strip. Adding up the acts, and showing the scores, are only tested.
+- Any cards that the coach finds, for a hint or a "ready" request, can be laid and then meet that request. A hint is always for a request that's still open. That she finds any is only tested.
+- Asking for a hint changes no card, and costs 5 if it brings up a new hint, or else nothing. Keeping that hint on the screen while you follow it is only tested.
+
+The proofs say what each answer is, and don't rule out a crash.
 
 ## What's only tested or checked
-- That every passage is found and named as the right trick, wherever it is on the strip, is tested against a plain search. Scoring is tested.
-- That the hand can meet every request is checked on every deal, and tested for every set of requests.
-- The hints, the replay and the screens are tested.
+- That the hand can meet every request is checked on every deal, and the game won't offer one that fails. That the check passes is tested for every set of requests.
+- That the lit cards are just the playable ones is tested in all three acts, on screens from 60 by 17 to 250 by 80. A smaller screen can hide some or all of the hand. There it's tested, on one hand, that no unsafe card is lit.
+- The coach is tested to lead from the first beat through every set of requests, even with no spare cards. On sampled deals, she takes over from any beat of the house routine, and after random play she finds a way whenever a request is ready or one spare card away. With unlimited cards, she agrees with a search of every lead-in of up to four beats. Beyond that she can miss a way, as "The coach" says.
+- The keys, the replay and the other screens are tested, and a script plays a whole show in the built program.
 
 ## The code
-In src/, routine, act, trick, passages and score have the rules. repertoire, dealer and coach set the puzzles. app and replay hold the game's state. view has the keys, and lays out what the other modules draw.
+In src/, routine, act, trick, passages and score have the rules. repertoire, dealer and coach set the puzzles. app and replay hold the game's state. view has the keys, and lays out what the other modules draw. src/proofs/ has the longer lemmas, and proofs/found/ the proofs that `stet prove` has saved.
