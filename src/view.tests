@@ -174,6 +174,11 @@ test "a hint stays while it's followed, and is paid for once" {
   expect screen_after("h34630630", staircase_seed).contains("Score 38")
 }
 
+test "the coach doesn't advise a false start that has been taken back" {
+  expect screen_after("pnpn35h", 4).contains("lay 67001252512525.")
+  expect screen_after("pnpn35huuh", 4).contains("A request is ready.")
+}
+
 // The cards that the screen gives after `label`, for each line that has it.
 fn offers(screen: Str, label: Str) -> List<Text> {
   screen.lines().filter_map(line => {
