@@ -1,5 +1,6 @@
 // A Session runs the view with no terminal.
 import extra/tui { Frame }
+import ./coach
 import ./helpers { cards_of }
 import ./replay { tick_length }
 
@@ -204,6 +205,60 @@ test "typing the cards of a hint or a ready request earns a Bravo" (
 
     if choice % 5 == 4 { _ = player.press("u") } else { player.play(choice) }
   }
+}
+
+// Lays cards, takes them back and buys hints, and then takes back every card.
+fn Player.dither(edit self, choices: [u8]) {
+  for choice in choices.first_items(30) {
+    if choice % 3 == 0 { _ = @press("h") }
+    if choice % 7 == 6 { _ = @press("u") } else { @play(choice / 3) }
+  }
+
+  _ = @press("u".repeat(@app.act.routine.beat()))
+}
+
+// What the coach would say on each beat so far, written from the first beat.
+fn routes_advised(act: Act) -> List<List<Card>> {
+  var earlier = copy act, routes = List<List<Card>>()
+  for _ in 0..=act.routine.beat() {
+    if coach.find_way(earlier) is some(way) { routes.push(earlier.routine.cards() + way.cards) }
+    earlier.take_back()
+  }
+
+  routes
+}
+
+test "the coach chose every card of a hint, whatever was laid and bought before" (
+  seed: u32,
+  billing: Billing,
+  choices: List<u8>,
+) {
+  var player = Player.new(seed)
+  player.skip_to(billing)
+  for choice in choices.first_items(30) {
+    _ = player.press("h")
+    if choice % 3 == 0 { _ = player.press("uu") } else { player.play(choice) }
+    for cards in offers(player.press("").text(), ", lay ") {
+      expect routes_advised(player.app.act).has(player.app.act.routine.cards() + cards_of(cards))
+    }
+  }
+}
+
+test "after any false start, the coach leads from the first beat through every request" (
+  seed: u32,
+  billing: Billing,
+  choices: List<u8>,
+) {
+  var player = Player.new(seed)
+  player.skip_to(billing)
+  player.dither(choices)
+  for _ in player.app.act.requests {
+    screen = player.press("h").text()
+    advice = offers(screen, ", lay ") + offers(screen, "ready: ")
+    if advice.first() is some(cards) { _ = player.press(cards) }
+  }
+
+  expect player.press("").text().count("Bravo!") == billing.request_count
 }
 
 test "a hint that has nothing to offer is free" {
