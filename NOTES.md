@@ -25,5 +25,6 @@
 - Any pattern that repeats is a trick, even one that couldn't be kept up for ever.
 - A throw may land after the strip's end, but not on another object's beat. In the replay she keeps whatever lands after her last card, piled on her feet.
 - An act may be performed, and left, before its strip is full. Once it's left, it can't be changed.
-- A hint is free if it finds no way, or only one that's already on the screen. Taking cards back doesn't refund it, so a score can be negative.
+- A hint shows from the beat on which it was asked for, for as long as the strip follows it. On an earlier beat, the coach can be asked afresh.
+- A hint is free if it finds no way, or only one that's already on the screen or paid for. Taking cards back doesn't refund it, so a score can be negative.
 - "Another show" deals the show with the next number.

@@ -41,7 +41,7 @@ A hint is for one request, and once you've left her route, following it may put 
 - A trick scores, and a request is met, exactly when it has been performed. No later card can undo that.
 - Each trick scores once in an act: the cards of its best passage added up, and 25 more if it was requested. Before hints, the act's score is the sum of those, and 10 for a full strip. Adding up the acts, and showing the scores, are only tested.
 - Any cards that the coach finds, for a hint or a "ready" request, can be laid and then meet that request. A hint is always for a request that's still open. That she finds any is only tested.
-- Asking for a hint changes no card, and costs 5 if it brings up a new hint, or else nothing. Keeping that hint on the screen while you follow it is only tested.
+- Asking for a hint changes no card, and costs 5 if it brings up a route that you haven't paid for, or else nothing. Which hint is on the screen, as you lay cards and take them back, is only tested.
 
 The proofs say what each answer is, and don't rule out a crash.
 

@@ -19,6 +19,11 @@ pub type Scene = rules | cards | performance(Replay) | curtain | house_performan
 // An act that's over.
 pub data Outcome { billing: Billing, act: Act, house: Act, points: Int }
 
+// A way that was bought. `route` starts at the first beat, so that it still applies after its cards
+// have been laid and taken back. But the cards before `asked_on` are the player's, and aren't
+// advice.
+data Hint { route: Way, asked_on: Size }
+
 pub type App {
   pub readonly seed: u32,
   pub readonly scene: Scene = :cards,
@@ -28,9 +33,7 @@ pub type App {
   pub readonly house: Act,
   pub readonly notice: Notice? = none,
   cursor: Card = 0,
-  // The hints bought in this act. Each way starts at the first beat, so that it still applies after
-  // its cards have been laid and taken back.
-  hints: List<Way> = [],
+  hints: List<Hint> = [],  // those bought in this act
 }
 
 pub fn App.new(seed: u32) -> App { App.opening(seed, :matinee, []) }
@@ -79,23 +82,43 @@ pub fn App.points_for(self, part: Act) -> Int { Score.of(part).total() - hint_pr
 // What's left to lay of a hint that the routine has followed so far.
 pub fn App.hint(self) -> Way? {
   laid = @act.routine.cards()
-  way = try @hints.last_where(way => laid.size < way.cards.size and way.cards[..laid.size] == laid)
-  Way { request: way.request, cards: way.cards[laid.size..] }
+  hint = try @hints.last_where(hint => {
+    hint.asked_on <= laid.size < hint.route.cards.size and hint.route.cards[..laid.size] == laid
+  })
+
+  Way { request: hint.route.request, cards: hint.route.cards[laid.size..] }
+}
+
+fn App.route_of(self, way: Way) -> Way {
+  Way { request: way.request, cards: @act.routine.cards() + way.cards }
+}
+
+spec fn has_bought(app: App, way: Way) -> Bool {
+  app.hints.any(hint => hint.route == app.route_of(way))
 }
 
 // The player pays only if this shows them something new.
 pub fn App.ask_for_hint(edit self) {
   claim @act == old @act
   claim if (old self).points() returns before and @points() returns after {
-    before - after == if (old self).hint() is none and @hint() is not none { 5 } else { 0 }
+    before - after == if @hint() is some(way) and not has_bought(old self, way) { 5 } else { 0 }
   }
 
   @notice = none
   if @hint() is not none { return }
   match coach.find_way(@act) {
     some(way) if coach.straight_into(@act, way.request) is not none => @notice = :already_ready
-    some(way) => @hints.push(Way { request: way.request, cards: @act.routine.cards() + way.cards })
+    some(way) => @keep(Hint { route: @route_of(way), asked_on: @act.routine.beat() })
     none => @notice = if coach.open_requests(@act).is_empty() { :nothing_to_hint } else { :no_way }
+  }
+}
+
+// After an undo, the coach may choose a route that was bought on a later beat. That's still one
+// hint.
+fn App.keep(edit self, take hint: Hint) {
+  match @hints.find_where(bought => bought.route == hint.route) {
+    some(at) => @hints[at] = hint
+    none => @hints.push(hint)
   }
 }
 

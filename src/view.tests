@@ -180,6 +180,12 @@ test "the coach doesn't advise a false start that has been taken back" {
   expect screen_after("pnpn35huuh", 4).contains("A request is ready.")
 }
 
+test "a hint that's taken back and laid again, or asked for a beat sooner, is paid for once" {
+  (keys, cards) = each(("3hu3", "4630630"), ("3huh", "34630630"), ("3huh34uu", "34630630"))
+  screen = screen_after(keys, staircase_seed)
+  expect screen.contains("lay {cards}.") and screen.contains("Score -5")
+}
+
 // The cards that the screen gives after `label`, for each line that has it.
 fn offers(screen: Str, label: Str) -> List<Text> {
   screen.lines().filter_map(line => {
