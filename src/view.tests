@@ -271,14 +271,14 @@ test "a hint that has nothing to offer is free" {
   screen = screen_after("53405340h")
   expect screen.contains("Every request is met.") and screen.contains("Score 49")
   expect screen_after("h").contains("A request is ready.") and screen_after("h").contains("Score 0")
+  stuck = screen_after("77700009960h", 42)
+  expect stuck.contains("The coach sees no way") and stuck.contains("Score 0")
 }
 
-// These are the limits that README.md gives, so change it too if the coach learns these ways.
-test "the coach can miss a way with a nearly full hand, and then charges nothing" {
-  (seed, keys, way) = each((12, "95", "90002061360360"), (134, "pn5", "2616117401740"))
-  missed = screen_after("{keys}h", u32(seed))
-  expect missed.contains("The coach sees no way") and missed.contains("Score 0")
-  expect screen_after("{keys}{way}", u32(seed)).contains("Bravo!")
+test "the coach finds a way that needs a second route, or another request's cards" {
+  (seed, keys) = each((12, "95"), (134, "pn5"))
+  [cards] = offers(screen_after("{keys}h", u32(seed)), ", lay ") else panic("there's no hint")
+  expect screen_after("{keys}{cards}", u32(seed)).contains("Bravo!")
 }
 
 test "a performance plays by itself, and scores each trick as it's completed" {
