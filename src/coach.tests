@@ -83,6 +83,69 @@ test "with cards enough, the coach finds a way just when the strip has room for 
   expect (find_way(act) is not none) == is_possible
 }
 
+// All that decides which cards can be laid from here on.
+fn state_of(act: Act) -> (Size, List<Size>, List<Size?>) {
+  (
+    act.routine.beat(),
+    Prop.all.map(prop => act.routine.due(prop)),
+    cards_of("0123456789").map(card => act.held(card)),
+  )
+}
+
+// Lays every run of cards that the hand and the strip allow, and keeps no card back.
+fn can_meet_any(
+  act: Act,
+  tricks: [Trick],
+  edit tried: Set<(Size, List<Size>, List<Size?>)>,
+) -> Bool {
+  if not tried.add(state_of(act)) { return false }
+  if tricks.any(trick => can_go_straight_into(act, trick)) { return true }
+  for card in act.safe_cards() {
+    if act.after([card]) is some(next) and can_meet_any(next, tricks, edit tried) { return true }
+  }
+
+  false
+}
+
+test "late in a real deal, the coach finds a way just when there is one" (
+  seed: u32,
+  billing: Billing,
+) {
+  var rng = random.new(seed), act = dealer.deal(billing, edit rng).act
+  while rng.choice(act.safe_cards()) is some(chosen) {
+    // The model is too slow for more beats than this.
+    if act.beats - act.routine.beat() <= 10 {
+      var tried = Set<(Size, List<Size>, List<Size?>)>()
+      expect (find_way(act) is not none) == can_meet_any(act, open_requests(act), edit tried)
+    }
+
+    act.lay(chosen)
+  }
+}
+
+// The hand has just the cards of one routine that meets one request, so few other routes will do.
+test "on any beat of a routine that meets a request, the coach finds a way" (
+  seed: u32,
+  billing: Billing,
+  choices: List<u8>,
+) {
+  var rng = random.new(seed)
+  requests = rng.sample(billing.favorites(), billing.request_count)
+  lead_in = routine_from(choices.first_items(16)).cards()
+  rehearsal = Act.new(40, [99; 10], [requests[0]]).after(lead_in) else panic("it can't be laid")
+  cards = lead_in + (find_way(rehearsal)?.cards else [])
+  var hand: Hand = [0; 10]
+  for card in cards { hand[card] += 1 }
+
+  var act = Act.new(cards.size, hand, requests)
+  for card in cards {
+    if not Score.of(act).has(requests[0]) { expect find_way(act) is not none }
+    act.lay(card)
+  }
+
+  expect Score.of(act).has(requests[0])
+}
+
 test "anywhere in a real deal, the coach sees a request that's ready or one spare card away" (
   seed: u32,
   billing: Billing,
