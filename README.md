@@ -24,11 +24,9 @@ It's drawn for 80 columns by 24 rows or more, in a font that has Braille charact
 Each trick scores once in an act: the cards of its best passage, added up. A request earns 25 more, and a full strip earns 10. The house has played the same hand and met every request. Its score is the one to beat, and you can watch its routines after the show.
 
 ## The coach
-"The coach sees no way" doesn't mean that there's none. Once you leave her route she can miss a way at any point, even after one card and with a nearly full hand. She then charges nothing. There are two causes:
-- She tries only one route to each position of the objects, and it may spend the last of a card that's needed later. In show 12, after `95`, she sees no way with 16 cards in hand, though `90002061360360` meets the request.
-- She won't lead into a trick with cards that any open request needs, even one that's out of reach. This is common when several are open. In the second act of show 134, after `5`, she sees no way, though `2616117401740` meets a request.
+The coach finds a way to an open request whenever your hand and the strip allow one. If she sees none, she charges nothing.
 
-A hint is for one request, and once you've left her route, following it may put the others out of reach.
+She plans for one request at a time. From the first beat that meets them all, but once you've left her route, following a hint may put the others out of reach.
 
 ## What's proved
 - No two objects ever land on the same beat.
@@ -40,7 +38,7 @@ A hint is for one request, and once you've left her route, following it may put 
 - A trick is *performed* when its cards go round at least twice and for at least four beats, from any of them and on any beat. Rests alone aren't a trick, and nor is a shorter pattern repeated. Every performance is found, at its full length and as the right trick, and nothing else is.
 - A trick scores, and a request is met, exactly when it has been performed. No later card can undo that.
 - Each trick scores once in an act: the cards of its best passage added up, and 25 more if it was requested. Before hints, the act's score is the sum of those, and 10 for a full strip. Adding up the acts, and showing the scores, are only tested.
-- Any cards that the coach finds, for a hint or a "ready" request, can be laid and then meet that request. A hint is always for a request that's still open. That she finds any is only tested.
+- Any cards that the coach finds, for a hint or a "ready" request, can be laid and then meet that request. A hint is always for a request that's still open. That she finds a way whenever there is one is only tested.
 - Asking for a hint changes no card, and costs 5 if it brings up a route that you haven't paid for, or else nothing. Which hint is on the screen, as you lay cards and take them back, is only tested.
 
 The proofs say what each answer is, and don't rule out a crash.
@@ -48,7 +46,7 @@ The proofs say what each answer is, and don't rule out a crash.
 ## What's only tested or checked
 - That the hand can meet every request is checked on every deal, and the game won't offer one that fails. That the check passes is tested for every set of requests.
 - That the lit cards are just the playable ones is tested in all three acts, on screens from 60 by 17 to 250 by 80. A smaller screen can hide some or all of the hand. There it's tested, on one hand, that no unsafe card is lit.
-- The coach is tested to lead from the first beat through every set of requests, even with no spare cards. On sampled deals, she takes over from any beat of the house routine, and after random play she finds a way whenever a request is ready or one spare card away. With unlimited cards, she agrees with a search of every lead-in of up to four beats. Beyond that she can miss a way, as "The coach" says.
+- The coach is tested to lead from the first beat through every set of requests, even with no spare cards, and on sampled deals after a false start has been taken back. She agrees with a search of every run of cards on the last ten beats of sampled deals, and finds a way from any beat of a random routine that meets a request, with only that routine's cards.
 - The keys, the replay and the other screens are tested, and a script plays a whole show in the built program.
 
 ## The code

@@ -3,7 +3,7 @@ part proofs/coach
 
 import ./act { Act, with_cards }
 import ./passages { counts_as_trick, performs }
-import ./routine { Card, Prop }
+import ./routine { Card, Prop, highest_card }
 import ./score { Score, is_performed }
 import ./trick { Trick, turned }
 
@@ -41,7 +41,7 @@ fn passage_of(trick: Trick, start: Size) -> List<Card> {
 // Returns the fewest cards that perform this trick by going straight into it, or by carrying on
 // with it. It's none if the objects or the hand don't allow that.
 pub fn straight_into(act: Act, trick: Trick) -> List<Card>? {
-  claim if result is some(cards) { with_cards(act, cards) is not none }
+  claim if result is some(cards) { cards.size > 0 and with_cards(act, cards) is not none }
   claim if result is some(cards) { leads_to(act, cards, trick) }
 
   laid = act.routine.cards()
@@ -61,29 +61,51 @@ pub fn straight_into(act: Act, trick: Trick) -> List<Card>? {
   none
 }
 
-// Returns a way to whichever open request needs the fewest throws to lead into it. Those throws use
-// only cards that no open request needs.
-//
-// The search visits each position of the objects once, whatever cards were spent to reach it. That
-// keeps it quick, but it can miss a way even with a nearly full hand: the first route to a position
-// may spend the last of a card that's needed later, where another route wouldn't.
+// Returns a way to an open request, or none if the hand and the strip allow none. It leads in with
+// cards that another open request needs only if there's no other way.
 pub fn find_way(act: Act) -> Way? {
   claim if result is some(way) {
     act.requests.has(way.request) and not is_performed(act.routine.cards(), way.request)
   }
 
   claim if result is some(way) { leads_to(act, way.cards, way.request) }
-  claim if result is some(way) { with_cards(act, way.cards) is not none }
+  claim if result is some(way) {
+    way.cards.size > 0 and with_cards(act, way.cards) is not none
+  }
 
   requests = open_requests(act)
-  reserved = requests.flat_map(request => passage_of(request, 0))
-  var queue = Deque<Act>(), seen = Set.of([position(act)])
+  if requests.size > 1 and search(act, requests) is some(way) { return way }
+  for request in requests {
+    if search(act, [request]) is some(way) { return way }
+  }
+
+  none
+}
+
+// Returns a way to whichever of these requests needs the fewest throws to lead into it. Those
+// throws use only cards that none of them needs.
+fn search(act: Act, requests: [Trick]) -> Way? {
+  claim if result is some(way) { requests.has(way.request) }
+  claim if result is some(way) { leads_to(act, way.cards, way.request) }
+  claim if result is some(way) {
+    way.cards.size > 0 and with_cards(act, way.cards) is not none
+  }
+
+  runs = requests.map(request => passage_of(request, 0))
+  var queue = Deque<Act>(), visits = Map<List<Int>, List<List<Int>>>()
   queue.push_back(act)
   while queue.pop_front() is some(reached) {
     invariant every later in queue {
       act.routine.cards().is_prefix_of(later.routine.cards())
         and with_cards(act, later.routine.cards()[act.routine.beat()..]) == later
     }
+
+    // A second route to a position is worth following only if it leaves some card that each earlier
+    // route spent.
+    spares = spare_cards(reached, runs)
+    edit earlier = visits.get_or_insert(position(reached), [])
+    if earlier.any(counts => has_as_many(counts, spares)) { continue }
+    earlier.push(spares)
 
     spec lead_in = reached.routine.cards()[act.routine.beat()..]
     for request in requests {
@@ -95,15 +117,35 @@ pub fn find_way(act: Act) -> Way? {
     }
 
     for card in reached.safe_cards() {
-      if reached.held(card) is some(held) and held <= reserved.count(it => it == card) { continue }
+      if spares[card] == 0 { continue }
       next = reached.after([card]) else panic("a safe card was refused")
       proof laid_in_two_goes(act, lead_in, reached, [card])
       prove next.routine.cards()[act.routine.beat()..] == lead_in + [card]
-      if seen.add(position(next)) { queue.push_back(next) }
+      queue.push_back(next)
     }
   }
 
   none
+}
+
+// How many of each card can go into a lead-in, and still leave the cards for all of `runs` and the
+// beats for one. Counting no more than there's room for makes large hands alike, which is what
+// keeps the dealer's search short.
+fn spare_cards(act: Act, runs: [List<Card>]) -> List<Int> {
+  shortest = runs.map(run => run.size).min() else panic("there's a request")
+  room = max(act.beats - act.routine.beat() - shortest, 0)
+  List.filled_by(highest_card + 1, card => {
+    held = act.held(card) else return room
+    (held - runs.sum(run => run.count(it => it == card))).clamp(0, room)
+  })
+}
+
+fn has_as_many(counts: [Int], others: [Int]) -> Bool {
+  for card, count in others {
+    if counts[card] < count { return false }
+  }
+
+  true
 }
 
 // How many beats each object has until it lands.
