@@ -27,6 +27,10 @@ test "a long strip scrolls, and a passage doesn't run into the margin" {
   expect rows[2].starts_with("beat   9 10 11") and rows[3] == "      ──────────┘"
 }
 
+test "a passage that has scrolled by one beat doesn't show the end of its name" {
+  expect drawn("53405340", 36, 57)[3] == "      ───────────────────┘"
+}
+
 test "the next beat is in sight, and so is every landing if there's room" (beat: u8, columns: u8) {
   window = Window.around(beat, columns)
   expect 0 <= window.first <= beat < window.end
