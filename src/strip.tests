@@ -1,4 +1,5 @@
-import ./helpers { act_of }
+import ./board
+import ./helpers { act_of, cards_of, routine_of }
 
 fn drawn(laid: Str, beats: Size, columns: Size) -> List<Text> {
   act = act_of(beats, laid, laid: laid)
@@ -29,6 +30,39 @@ test "a long strip scrolls, and a passage doesn't run into the margin" {
 
 test "a passage that has scrolled by one beat doesn't show the end of its name" {
   expect drawn("53405340", 36, 57)[3] == "      ───────────────────┘"
+}
+
+// Lays each choice's card from a few beats back where that's safe, so that passages pile up.
+fn repetitive(choices: [u8]) -> Text {
+  var laid = routine_of("")
+  for choice in choices.first_items(36) {
+    safe = cards_of("0123456789").filter(card => laid.hazard(card) is none)
+    again = laid.cards().get(laid.beat() - 2 - choice % 4)
+    laid.lay(
+      if again is some(card) and safe.has(card) { card } else { safe[choice / 4 % safe.size] }
+    )
+  }
+
+  board.digits(laid.cards())
+}
+
+test "a number under the strip is the whole name of a trick that starts in sight" (
+  choices: [u8; 36],
+) {
+  laid = repetitive(choices)
+  act = act_of(36, laid, laid: laid)
+  awards = Score.of(act).awards
+  columns = each(30, 80)
+  for first in 0..36 {
+    var frame = Frame.new((columns, height))
+    window = Window { first, end: first + (columns - margin) / beat_width }
+    draw(edit frame, act, window)
+    for row in frame.text().lines()[3..] {
+      for name in row.replace("─", " ").replace("└", " ").replace("┘", " ").words() {
+        expect awards.any(award => "{award.passage.trick}" == name and award.passage.start >= first)
+      }
+    }
+  }
 }
 
 test "the next beat is in sight, and so is every landing if there's room" (beat: u8, columns: u8) {
