@@ -67,19 +67,34 @@ fn slot(act: Act, beat: Int) -> (Text, Style) {
 fn landing_style(prop: Prop) -> Style { Style { color: look.color_of(prop) } }
 
 // Each passage goes on the first row that has room for it, or else over the one that ends soonest.
-fn draw_passages(edit frame: Frame, awards: [Award], window: Window) {
-  var ends = [0; passage_rows.size]
+fn lanes_of(awards: [Award]) -> List<List<Award>> {
+  var lanes = List.filled(passage_rows.size, List<Award>()), ends = [0; passage_rows.size]
   for award in awards {
-    passage = award.passage
-    lane = ends.find_where(end => end <= passage.start)
+    lane = ends.find_where(end => end <= award.passage.start)
       else ends.find_min_by(end => end)
       else panic("there are rows for passages")
-    ends[lane] = passage.end
+    ends[lane] = award.passage.end
+    lanes[lane].push(award)
+  }
 
-    width = (passage.end - passage.start) * beat_width - 1
-    title = "└ {passage.trick} "
-    bracket = "{title}{"─".repeat(width - title.char_count() - 1)}┘"
-    style = if award.is_requested { look.success } else { look.plain }
-    frame.put(window.column(passage.start), passage_rows[lane], bracket, style)
+  lanes
+}
+
+fn draw_passages(edit frame: Frame, awards: [Award], window: Window) {
+  for lane, placed in lanes_of(awards) {
+    for at, award in placed {
+      passage = award.passage
+      column = window.column(passage.start)
+
+      // Part of a name would read as another trick, so it's shown whole or not at all.
+      named = "└ {passage.trick} "
+      cut_at = window.column(min(placed.get(at + 1)?.passage.start else window.end, window.end))
+      title = if column >= margin and column + named.char_count() <= cut_at { named } else { "└" }
+
+      width = (passage.end - passage.start) * beat_width - 1
+      bracket = "{title}{"─".repeat(width - title.char_count() - 1)}┘"
+      style = if award.is_requested { look.success } else { look.plain }
+      frame.put(column, passage_rows[lane], bracket, style)
+    }
   }
 }
