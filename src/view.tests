@@ -153,6 +153,12 @@ test "a screen that's too small for the hand never highlights an unsafe card" {
   }
 }
 
+test "a screen that hides a safe card asks to be enlarged" {
+  var player = Player.new(42, each((50, 24), (80, 12)))
+  expect not player.highlighted().has(9) and player.accepted().has(9)
+  expect player.press("").text().contains("Enlarge to 80x24")
+}
+
 test "nothing is highlighted where no card can be laid" {
   var player = Player.new()
   _ = player.press(each("5?", "5p", "pnpnpn", "pnpnpn3"))
