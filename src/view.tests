@@ -140,7 +140,7 @@ test "on every beat of a show, a card is highlighted just when its key lays it" 
   }
 }
 
-test "a screen that's too small for the hand never highlights an unsafe card" {
+test "a small screen lights no unsafe card, and asks to be enlarged unless it shows the whole hand" {
   var player = Player.new(42)
   player.skip_to(:gala)
   _ = player.press("5")
@@ -148,7 +148,14 @@ test "a screen that's too small for the hand never highlights an unsafe card" {
   for columns in 0..=80 {
     for rows in 0..=24 {
       player.session.resize((columns, rows))
-      expect player.highlighted().all(card => safe.has(card))
+      lit = player.highlighted()
+      expect lit.all(card => safe.has(card))
+
+      // The words themselves need one row of 17 columns.
+      if columns < 17 or rows == 0 { continue }
+      is_warned = player.press("").text().contains("Enlarge to 80x24")
+      expect is_warned or lit == safe
+      expect is_warned == (columns < 60 or rows < 17)
     }
   }
 }
