@@ -12,7 +12,7 @@
 2. Every object is always on a foot or due to land. None is dropped, and none is kicked before it comes down.
 3. The table always gets a long flight, and the barrel always changes feet.
 4. A repeated pattern counts as the same trick wherever it starts.
-5. A card is highlighted only if it's safe, and every safe card that I hold is highlighted and can be laid.
+5. A card is highlighted only if it's safe, and every safe card that I hold is highlighted and can be laid. A screen that's too small to show them says so.
 6. I never lay a card that I don't hold, and taking one back puts everything as it was.
 7. The cards that I'm dealt can always meet all of the audience's requests.
 8. A trick scores once in an act, and a request is met exactly when its trick is on the strip.
@@ -30,4 +30,5 @@
 - A hint leads in with cards that another open request needs only if there's no other way.
 - A hint shows from the beat on which it was asked for, for as long as the strip follows it. On an earlier beat, the coach can be asked afresh.
 - A hint is free if it finds no way, or only one that's already on the screen or paid for. Taking cards back doesn't refund it, so a score can be negative.
+- Under 60 columns or 17 rows, the request to enlarge the screen takes the place of the title and the score. The keys still work.
 - "Another show" deals the show with the next number.

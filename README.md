@@ -45,7 +45,7 @@ The proofs say what each answer is, and don't rule out a crash.
 
 ## What's only tested or checked
 - That the hand can meet every request is checked on every deal, and the game won't offer one that fails. That the check passes is tested for every set of requests.
-- That the lit cards are just the playable ones is tested in all three acts, on screens from 60 by 17 to 250 by 80. A smaller screen can hide some or all of the hand. There it's tested, on one hand, that no unsafe card is lit.
+- That the lit cards are just the playable ones is tested in all three acts, on screens from 60 by 17 to 250 by 80. A smaller screen can hide some or all of the hand, and asks to be enlarged. That, and that no unsafe card is lit there, are tested on one hand.
 - The coach is tested to lead from the first beat through every set of requests, even with no spare cards, and on sampled deals after a false start has been taken back. She agrees with a search of every run of cards on the last ten beats of sampled deals, and finds a way from any beat of a random routine that meets a request, with only that routine's cards.
 - The keys, the replay and the other screens are tested, and a script plays a whole show in the built program.
 

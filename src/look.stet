@@ -7,6 +7,7 @@ pub const plain = Style {}
 pub const faint = Style { dim: true }
 pub const strong = Style { bold: true }
 pub const success = Style { color: :green }
+pub const warning = Style { color: :red }
 
 pub table color_of(prop: Prop) -> Color {
   :barrel => :yellow

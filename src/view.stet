@@ -1,6 +1,6 @@
 // What the screen shows, and what each key does.
 import extra/term_ui as ui
-import extra/tui { Style }
+import extra/tui
 import ./act { Act }
 import ./app { App, hint_price }
 import ./arcs
@@ -23,7 +23,7 @@ pub fn show(edit app: App) {
   match app.scene {
     :rules => rules_page(edit app)
     :cards => {
-      card_table(app)
+      ui.with_size((columns, rows) => card_table(app, columns, rows))
       card_keys(edit app)
     }
     :performance(playing) => performance(edit app, playing)
@@ -42,8 +42,16 @@ fn rules_page(edit app: App) {
   }
 }
 
-fn card_table(app: App) {
-  header(app.billing, app.house, "Score {app.points()}")
+// The card table with no arcs, counting its header and its line of keys.
+const least_rows = board.height + strip.height + stage.height + 2
+
+fn card_table(app: App, columns: Size, rows: Size) {
+  if columns < hand.width or rows < least_rows {
+    ui.label("Enlarge to 80x24 to see everything.", style: look.warning)
+  } else {
+    header(app.billing, app.house, "Score {app.points()}")
+  }
+
   board.show(app.act)
   ui.canvas((edit frame) => {
     window = Window.around(app.act.routine.beat(), frame.columns)
@@ -138,7 +146,7 @@ fn prompt(act: Act) -> Text {
 fn notice_line(app: App) {
   match app.notice {
     some(:refused(card, refusal)) =>
-      ui.label(hand.explain(app.act, card, refusal), style: Style { color: :red })
+      ui.label(hand.explain(app.act, card, refusal), style: look.warning)
     some(:no_way) => ui.label("The coach sees no way from here. Take some cards back.")
     some(:already_ready) => ui.label("A request is ready. Its cards are beside it, at the top.")
     some(:nothing_to_hint) => ui.label("Every request is met. Now show them a trick of your own.")
