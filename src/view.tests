@@ -58,6 +58,10 @@ test "an unsafe card stays in the hand, and the screen says why until the next k
   expect not screen_after("45").contains("A 4 would")
 }
 
+test "an 8 is refused in good English" {
+  expect screen_after("8", 42).contains("An 8 would bring the barrel back")
+}
+
 test "the arrows move among the safe cards, and Enter lays one" {
   expect laid_after("\r") == [3]
   expect laid_after("{right}\r") == [5]
