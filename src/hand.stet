@@ -49,14 +49,15 @@ table caption(refusal: Refusal) -> Str {
 }
 
 pub fn explain(act: Act, card: Card, refusal: Refusal) -> Text {
+  a_card = if card == 8 { "An 8" } else { "A {card}" }
   match refusal {
     :strip_full => "The strip is full."
     :not_held => "You have no {card} left."
     :unsafe(:nothing_to_kick) => "There's nothing to kick on this beat, so lay a 0."
     :unsafe(:drop) => "She can't rest now, or she'd drop it."
     :unsafe(:too_short) => "The table needs a flight of {long_flight} or more."
-    :unsafe(:same_foot) => "A {card} would bring the barrel back to the same foot."
+    :unsafe(:same_foot) => "{a_card} would bring the barrel back to the same foot."
     :unsafe(:collision(other)) =>
-      "A {card} would land on beat {act.routine.beat() + card + 1}, and so does the {other.name}."
+      "{a_card} would land on beat {act.routine.beat() + card + 1}, and so does the {other.name}."
   }
 }
