@@ -108,10 +108,7 @@ pub fn App.ask_for_hint(edit self) {
   if @hint() is not none { return }
   match coach.find_way(@act) {
     some(way) if coach.straight_into(@act, way.request) is not none => @notice = :already_ready
-    some(way) => {
-      @keep(Hint { route: @route_of(way), asked_on: @act.routine.beat() })
-      prove @hint() == way
-    }
+    some(way) => @keep(Hint { route: @route_of(way), asked_on: @act.routine.beat() })
     none => @notice = if coach.open_requests(@act).is_empty() { :nothing_to_hint } else { :no_way }
   }
 }

@@ -38,7 +38,7 @@ proof fn turns_count_alike(pattern: [Int], other: [Int]) {
   prove every k in 0..pattern.size {
     if counts_as_trick(turned(pattern, k)) { counts_as_trick(pattern) }
   } by {
-    counts_if_a_turn_does(pattern, k)
+    counts_if_a_turn_does(pattern, k)  // the same lemma, with the two swapped
   }
 }
 
