@@ -298,6 +298,64 @@ test "the coach finds a way that needs a second route, or another request's card
   expect screen_after("{keys}{cards}", u32(seed)).contains("Bravo!")
 }
 
+const not_all = "The requests can't all be met from here."
+const may_cost = "may cost another request."
+
+fn has_warning(screen: Str) -> Bool { screen.contains(not_all) or screen.contains(may_cost) }
+
+// The cards that the coach advises, or else those of the first request that's ready.
+fn advised(screen: Str) -> Text? {
+  (offers(screen, ", lay ") + offers(screen, "ready: ")).first()
+}
+
+// Presses h and lays what she advises, once for each request. Returns whether she gave a warning.
+fn Player.follow_the_coach(edit self) -> Bool {
+  var was_warned = false
+  for _ in @app.act.requests {
+    screen = @press("h").text()
+    if has_warning(screen) { was_warned = true }
+    if advised(screen) is some(cards) { _ = @press(cards) }
+  }
+
+  was_warned
+}
+
+test "following the coach meets every request, where the nearest way would lose one" {
+  (seed, keys) = each((0, "pn5"), (14, "pn9"), (3, "pnpn567"))
+  var player = Player.new(u32(seed))
+  _ = player.press(keys)
+  expect not player.follow_the_coach()
+  expect player.press("").text().count("Bravo!") == player.app.billing.request_count
+}
+
+test "of two ready requests, the coach names the one that keeps the rest, for nothing" {
+  var player = Player.new(40)
+  expect player.press("pnpn355").text().count("ready: ") == 2
+  screen = player.press("h").text()
+  expect screen.contains("A request is ready. For 55500 Flash, lay 50055500.")
+  expect screen.contains("Score 0") and not has_warning(screen)
+  _ = player.press("50055500")
+  expect not player.follow_the_coach() and player.press("").text().count("Bravo!") == 3
+}
+
+test "if the requests can't all be met, the screen says so for as long as the hint shows" {
+  var player = Player.new(6)
+  expect player.press("pn5840037037017").text().contains("Score 20")
+  screen = player.press("h").text()
+  expect screen.contains("for 7401 Windmill, lay 40074017401.") and screen.contains("Score 15")
+  expect screen.contains(not_all) and player.press("4").text().contains(not_all)
+  expect not has_warning(player.press("uu").text())
+  expect player.press("7").text().contains(not_all)
+  met = player.press("40074017401").text()
+  expect met.contains("Bravo!") and not has_warning(met)
+}
+
+test "with no way to any request, the coach says so and charges nothing" {
+  screen = screen_after("pn53608130813h")
+  expect screen.contains("The coach sees no way") and screen.contains("Score 49")
+  expect not has_warning(screen)
+}
+
 test "a performance plays by itself, and scores each trick as it's completed" {
   var player = Player.new()
   expect player.press("53405340p").text().contains("Score 0")
