@@ -2,6 +2,7 @@
 import extra/tui { Frame }
 import ./coach
 import ./helpers { cards_of }
+import ./model
 import ./replay { tick_length }
 
 const left = "\x1b[D"
@@ -354,6 +355,53 @@ test "with no way to any request, the coach says so and charges nothing" {
   screen = screen_after("pn53608130813h")
   expect screen.contains("The coach sees no way") and screen.contains("Score 49")
   expect not has_warning(screen)
+}
+
+// Lays some of the house routine and then random cards, until the model is quick enough.
+fn Player.stray(edit self, copied: u8, choices: [u8]) {
+  _ = @press(board.digits(@app.house.routine.cards()[..copied % 12]))
+  for choice in choices {
+    if model.spare_beats(@app.act) <= 5 { return }
+    @play(choice)
+  }
+}
+
+test "the coach's advice keeps every request in reach, or else she says that they aren't" (
+  seed: u32,
+  copied: u8,
+  choices: [u8; 20],
+) {
+  var player = Player.new(seed)
+  player.skip_to(each(Billing.evening, Billing.gala))
+  player.stray(copied, choices)
+  for choice in choices[..4] {
+    var trial = Player { app: player.app, session: ui.Session.new((80, 24)) }
+    screen = trial.press("h").text()
+    is_possible = model.can_meet_all(trial.app.act)
+    if advised(screen) is some(cards) {
+      _ = trial.press(cards)
+      expect screen.contains(not_all) == not is_possible
+      expect has_warning(screen) or model.can_meet_all(trial.app.act)
+    } else {
+      expect not is_possible or screen.contains("Every request is met.")
+    }
+
+    player.play(choice)
+  }
+}
+
+test "from anywhere, following the coach meets every request unless she warns at the outset" (
+  seed: u32,
+  billing: Billing,
+  choices: List<u8>,
+) {
+  var player = Player.new(seed)
+  player.skip_to(billing)
+  for choice in choices.first_items(6) { player.play(choice) }
+  screen = player.press("h").text()
+  if has_warning(screen) or screen.contains("The coach sees no way") { return }
+  expect not player.follow_the_coach()
+  expect player.press("").text().count("Bravo!") == billing.request_count
 }
 
 test "a performance plays by itself, and scores each trick as it's completed" {
