@@ -25,7 +25,7 @@ spec fn leads_to(act: Act, cards: [Int], trick: Trick) -> Bool {
 }
 
 // The shortest passage of a trick, begun on this card of its pattern.
-fn passage_of(trick: Trick, start: Size) -> List<Card> {
+pub fn passage_of(trick: Trick, start: Size) -> List<Card> {
   require start < trick.cards.size
   claim if counts_as_trick(trick.cards) { performs(result, trick, 0, result.size) }
 
@@ -140,7 +140,7 @@ fn spare_cards(act: Act, runs: [List<Card>]) -> List<Int> {
   })
 }
 
-fn has_as_many(counts: [Int], others: [Int]) -> Bool {
+pub fn has_as_many(counts: [Int], others: [Int]) -> Bool {
   for card, count in others {
     if counts[card] < count { return false }
   }
@@ -149,6 +149,6 @@ fn has_as_many(counts: [Int], others: [Int]) -> Bool {
 }
 
 // How many beats each object has until it lands.
-fn position(act: Act) -> List<Int> {
+pub fn position(act: Act) -> List<Int> {
   Prop.all.map(prop => act.routine.due(prop) - act.routine.beat())
 }
