@@ -5,7 +5,7 @@
 - **How do three objects start on two feet?** The barrel is on the left foot for beat 1, the ball is on the right for beat 2, and the table is already in the air, due on beat 3.
 - **Does "safe" look ahead?** No. A card is safe if this throw is. Some throw is always safe, but the player may have used up its cards, and then takes cards back or bows early.
 - **Is "wherever it starts" a place on the strip, or a place in the pattern?** Both. 630, 306 and 063 are one trick, on any beat and either foot. 603 is another.
-- **Should the coach plan for all of the requests at once?** The spec has no coach, and she plans only for the nearest. In the second act of show 0, after `5`, her hint `3608130813` leaves the other request out of reach, though `85001740174050608130813` meets both. Planning for all would take a much larger search, and a hint would be longer than its line.
+- **If a Gala's three requests can't all be met, should the coach keep two in reach?** She doesn't try to. She warns, and gives a way to the nearest.
 
 ## Rules that must always hold
 1. No two objects ever land on the same beat.
@@ -18,6 +18,8 @@
 8. A trick scores once in an act, and a request is met exactly when its trick is on the strip.
 9. The cards of a hint, or of a "ready" request, can be laid and meet that request.
 10. The coach sees no way only when there's none.
+11. While every open request can be met, the coach never advises cards that lose one, unless the screen warns me that they may.
+12. She says that the requests can't all be met only when that's so.
 
 ## Other rules
 - The acts have 16, 24 and 36 beats, and 1, 2 and 3 requests. The whole hand is dealt face up: the house routine's cards and 8 spares.
@@ -27,8 +29,10 @@
 - Any pattern that repeats is a trick, even one that couldn't be kept up for ever.
 - A throw may land after the strip's end, but not on another object's beat. In the replay she keeps whatever lands after her last card, piled on her feet.
 - An act may be performed, and left, before its strip is full. Once it's left, it can't be changed.
-- A hint leads in with cards that another open request needs only if there's no other way.
+- Of the ways that keep every request in reach, the coach takes the first ready one, then the nearest, and then the start of the shortest routine that meets them all. The nearest leads in with cards that another open request needs only if there's no other way.
+- Her warning takes the place of the heading over the requests, for as long as its advice shows.
+- A hint too long for its line gives the trick's number without its name.
 - A hint shows from the beat on which it was asked for, for as long as the strip follows it. On an earlier beat, the coach can be asked afresh.
-- A hint is free if it finds no way, or only one that's already on the screen or paid for. Taking cards back doesn't refund it, so a score can be negative.
+- A hint is free if it finds no way, or only one that's already on the screen or paid for. Other cards for a request that's ready are an ordinary hint. Taking cards back doesn't refund it, so a score can be negative.
 - Under 60 columns or 17 rows, the request to enlarge the screen takes the place of the title and the score. The keys still work.
 - "Another show" deals the show with the next number.

@@ -26,7 +26,9 @@ Each trick scores once in an act: the cards of its best passage, added up. A req
 ## The coach
 The coach finds a way to an open request whenever your hand and the strip allow one. If she sees none, she charges nothing.
 
-She plans for one request at a time. From the first beat that meets them all, but once you've left her route, following a hint may put the others out of reach.
+A hint is for one request, but she plans for all of them. If they can all be met, they still can after her cards, so following her meets them all. If a ready request keeps the rest in reach, she names it for nothing. If they can't all be met, she gives a way to one, and the screen says so.
+
+In the Evening she always settles whether both can be met. In a Gala she stops after trying 100,000 positions for one answer. She then gives a way to one request, and the screen says that it may cost another. She reached that limit 4 times in 29,996 answers, in the Galas of shows 0 to 2499 after one to six random cards. Those were her slowest answers, at about 0.6 s. The slowest of 60,000 in Evenings took 0.2 s.
 
 ## What's proved
 - No two objects ever land on the same beat.
@@ -39,6 +41,7 @@ She plans for one request at a time. From the first beat that meets them all, bu
 - A trick scores, and a request is met, exactly when it has been performed. No later card can undo that.
 - Each trick scores once in an act: the cards of its best passage added up, and 25 more if it was requested. Before hints, the act's score is the sum of those, and 10 for a full strip. Adding up the acts, and showing the scores, are only tested.
 - Any cards that the coach finds, for a hint or a "ready" request, can be laid and then meet that request. A hint is always for a request that's still open. That she finds a way whenever there is one is only tested.
+- Unless her advice carries a warning, there are more cards that can be laid after it and meet every request. That holds because she checks her whole plan on every call. Putting the advice and its warning on the screen is only tested.
 - Asking for a hint changes no card, and costs 5 if it brings up a route that you haven't paid for, or else nothing. Which hint is on the screen, as you lay cards and take them back, is only tested.
 
 The proofs say what each answer is, and don't rule out a crash.
@@ -47,7 +50,8 @@ The proofs say what each answer is, and don't rule out a crash.
 - That the hand can meet every request is checked on every deal, and the game won't offer one that fails. That the check passes is tested for every set of requests.
 - That the lit cards are just the playable ones is tested in all three acts, on screens from 60 by 17 to 250 by 80. A smaller screen can hide some or all of the hand, and asks to be enlarged. That, and that no unsafe card is lit there, are tested on one hand.
 - The coach is tested to lead from the first beat through every set of requests, even with no spare cards, and on sampled deals after a false start has been taken back. She agrees with a search of every run of cards on the last ten beats of sampled deals, and finds a way from any beat of a random routine that meets a request, with only that routine's cards.
+- That she says the requests can't all be met just when that's so, and prefers a ready request that keeps the rest, is tested against a slow model, in sampled Evenings and Galas with few beats to spare. She also finds a plan from any beat of a random routine that meets every request, with only that routine's cards. Her speed was measured by hand.
 - The keys, the replay and the other screens are tested, and a script plays a whole show in the built program.
 
 ## The code
-In src/, routine, act, trick, passages and score have the rules. repertoire, dealer and coach set the puzzles. app and replay hold the game's state. view has the keys, and lays out what the other modules draw. src/proofs/ has the longer lemmas, and proofs/found/ the proofs that `stet prove` has saved.
+In src/, routine, act, trick, passages and score have the rules. repertoire and dealer set the puzzles. coach finds a way to one request, planner a way to all of them, and advice chooses what she says. app and replay hold the game's state. view has the keys, and lays out what the other modules draw. src/proofs/ has the longer lemmas, and proofs/found/ the proofs that `stet prove` has saved.

@@ -2,6 +2,7 @@
 // screen.
 import random
 import ./act { Act, Refusal, follows, is_playable }
+import ./advice { Advice, Warning, advise, ready_ways }
 import ./coach { Way }
 import ./dealer
 import ./repertoire { Billing }
@@ -12,7 +13,7 @@ import ./score { Score }
 pub const hint_price = 5
 
 // The answer to the player's last key, when it changed nothing.
-pub type Notice = refused(Card, Refusal) | no_way | already_ready | nothing_to_hint
+pub type Notice = refused(Card, Refusal) | no_way | ready(Advice) | nothing_to_hint
 
 pub type Scene = rules | cards | performance(Replay) | curtain | house_performance(Billing, Replay)
 
@@ -22,7 +23,7 @@ pub data Outcome { billing: Billing, act: Act, house: Act, points: Int }
 // A way that was bought. `route` starts at the first beat, so that it still applies after its cards
 // have been laid and taken back. But the cards before `asked_on` are the player's, and aren't
 // advice.
-data Hint { route: Way, asked_on: Size }
+data Hint { route: Way, asked_on: Size, warning: Warning? }
 
 pub type App {
   pub readonly seed: u32,
@@ -80,13 +81,20 @@ pub fn App.points(self) -> Int { @points_for(@act) }
 pub fn App.points_for(self, part: Act) -> Int { Score.of(part).total() - hint_price * @hints.size }
 
 // What's left to lay of a hint that the routine has followed so far.
-pub fn App.hint(self) -> Way? {
+fn App.hint(self) -> Advice? {
   laid = @act.routine.cards()
   hint = try @hints.last_where(hint => {
     hint.asked_on <= laid.size < hint.route.cards.size and hint.route.cards[..laid.size] == laid
   })
 
-  Way { request: hint.route.request, cards: hint.route.cards[laid.size..] }
+  way = Way { request: hint.route.request, cards: hint.route.cards[laid.size..] }
+  Advice { way, warning: hint.warning }
+}
+
+// The advice that's on the screen, whether it was free or bought.
+pub fn App.advice(self) -> Advice? {
+  notice = @notice else return @hint()
+  if notice is :ready(free) { free } else { none }
 }
 
 fn App.route_of(self, way: Way) -> Way {
@@ -101,14 +109,16 @@ spec fn has_bought(app: App, way: Way) -> Bool {
 pub fn App.ask_for_hint(edit self) {
   claim @act == old @act
   claim if (old self).points() returns before and @points() returns after {
-    before - after == if @hint() is some(way) and not has_bought(old self, way) { 5 } else { 0 }
+    before - after
+      == if @hint() is some(hint) and not has_bought(old self, hint.way) { 5 } else { 0 }
   }
 
   @notice = none
   if @hint() is not none { return }
-  match coach.find_way(@act) {
-    some(way) if coach.straight_into(@act, way.request) is not none => @notice = :already_ready
-    some(way) => @keep(Hint { route: @route_of(way), asked_on: @act.routine.beat() })
+  match advise(@act) {
+    some(free) if ready_ways(@act).has(free.way) => @notice = :ready(free)
+    some(Advice { way, warning }) =>
+      @keep(Hint { route: @route_of(way), asked_on: @act.routine.beat(), warning })
     none => @notice = if coach.open_requests(@act).is_empty() { :nothing_to_hint } else { :no_way }
   }
 }

@@ -2,6 +2,7 @@
 import extra/term_ui as ui
 import extra/tui { Style }
 import ./act { Act }
+import ./advice { Warning }
 import ./coach
 import ./look
 import ./repertoire
@@ -11,10 +12,11 @@ import ./trick { Trick }
 
 pub const height = 4
 
-pub fn show(act: Act) {
+// A warning from the coach takes the place of the heading over the requests.
+pub fn show(act: Act, warning: Warning? = none) {
   score = Score.of(act)
   ui.row(height: :fixed(height), gap: 2, () => {
-    ui.column(width: :fixed(46), () => requests(act, score))
+    ui.column(width: :fixed(46), () => requests(act, score, warning))
     ui.column(width: :fill, () => awards(score))
   })
 }
@@ -25,8 +27,15 @@ pub fn title(trick: Trick) -> Text {
   if repertoire.name_of(trick) is some(name) { "{trick} {name}" } else { "{trick}" }
 }
 
-fn requests(act: Act, score: Score) {
-  ui.label("The audience calls for (+{request_bonus} each)", style: look.faint)
+fn requests(act: Act, score: Score, warning: Warning?) {
+  match warning {
+    none => ui.label("The audience calls for (+{request_bonus} each)", style: look.faint)
+    some(:cannot_meet_all) =>
+      ui.label("The requests can't all be met from here.", style: look.warning)
+    some(:may_cost_another) =>
+      ui.label("The coach's way may cost another request.", style: look.warning)
+  }
+
   for request in act.requests {
     if score.has(request) {
       ui.label("★ {title(request).pad_end(20)} Bravo!", style: look.success)

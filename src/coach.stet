@@ -1,4 +1,4 @@
-// Looks for ways to meet the audience's requests. It gives the player hints, and helps the dealer.
+// Looks for ways to meet one of the audience's requests, for the player's hints and for the dealer.
 part proofs/coach
 
 import ./act { Act, with_cards }
@@ -20,7 +20,7 @@ pub fn open_requests(act: Act) -> List<Trick> {
 }
 
 // Laying these cards performs the trick, unless it's one such as 00 that can never count.
-spec fn leads_to(act: Act, cards: [Int], trick: Trick) -> Bool {
+pub spec fn leads_to(act: Act, cards: [Int], trick: Trick) -> Bool {
   not counts_as_trick(trick.cards) or is_performed(act.routine.cards() + cards, trick)
 }
 

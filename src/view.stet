@@ -5,6 +5,7 @@ import ./act { Act }
 import ./app { App, hint_price }
 import ./arcs
 import ./board
+import ./coach { Way }
 import ./curtain
 import ./hand
 import ./look
@@ -52,7 +53,7 @@ fn card_table(app: App, columns: Size, rows: Size) {
     header(app.billing, app.house, "Score {app.points()}")
   }
 
-  board.show(app.act)
+  board.show(app.act, app.advice()?.warning)
   ui.canvas((edit frame) => {
     window = Window.around(app.act.routine.beat(), frame.columns)
     arcs.draw_plan(edit frame, app.act.routine, app.picked(), window)
@@ -148,12 +149,18 @@ fn notice_line(app: App) {
     some(:refused(card, refusal)) =>
       ui.label(hand.explain(app.act, card, refusal), style: look.warning)
     some(:no_way) => ui.label("The coach sees no way from here. Take some cards back.")
-    some(:already_ready) => ui.label("A request is ready. Its cards are beside it, at the top.")
+    some(:ready(free)) => ui.label(way_line("A request is ready. For", free.way))
     some(:nothing_to_hint) => ui.label("Every request is met. Now show them a trick of your own.")
-    none if app.hint() is some(way) =>
-      ui.label("Coach: for {board.title(way.request)}, lay {board.digits(way.cards)}.")
+    none if app.advice() is some(hint) => ui.label(way_line("Coach: for", hint.way))
     none => ui.label("")
   }
+}
+
+// If the line would be wider than the hand, the trick goes by its number alone.
+fn way_line(opening: Str, way: Way) -> Text {
+  cards = board.digits(way.cards)
+  named = "{opening} {board.title(way.request)}, lay {cards}."
+  if named.char_count() <= hand.width { named } else { "{opening} {way.request}, lay {cards}." }
 }
 
 fn card_keys(edit app: App) {

@@ -1,6 +1,6 @@
 // A Session runs the view with no terminal.
 import extra/tui { Frame }
-import ./coach
+import ./advice { advise }
 import ./helpers { cards_of }
 import ./model
 import ./replay { tick_length }
@@ -245,7 +245,7 @@ fn Player.dither(edit self, choices: [u8]) {
 fn routes_advised(act: Act) -> List<List<Card>> {
   var earlier = copy act, routes = List<List<Card>>()
   for _ in 0..=act.routine.beat() {
-    if coach.find_way(earlier) is some(way) { routes.push(earlier.routine.cards() + way.cards) }
+    if advise(earlier) is some(said) { routes.push(earlier.routine.cards() + said.way.cards) }
     earlier.take_back()
   }
 
@@ -304,10 +304,7 @@ const may_cost = "may cost another request."
 
 fn has_warning(screen: Str) -> Bool { screen.contains(not_all) or screen.contains(may_cost) }
 
-// The cards that the coach advises, or else those of the first request that's ready.
-fn advised(screen: Str) -> Text? {
-  (offers(screen, ", lay ") + offers(screen, "ready: ")).first()
-}
+fn advised(screen: Str) -> Text? { offers(screen, ", lay ").first() }
 
 // Presses h and lays what she advises, once for each request. Returns whether she gave a warning.
 fn Player.follow_the_coach(edit self) -> Bool {
@@ -349,6 +346,28 @@ test "if the requests can't all be met, the screen says so for as long as the hi
   expect player.press("7").text().contains(not_all)
   met = player.press("40074017401").text()
   expect met.contains("Bravo!") and not has_warning(met)
+}
+
+test "at her limit, the screen says that her way may cost another request while it shows" {
+  set_time_limit(120s)
+  var player = Player.new(328)
+  screen = player.press("pnpn5h").text()
+  cards = advised(screen) else panic("there's no advice")
+  expect screen.contains(may_cost) and not screen.contains(not_all)
+  expect player.press(cards[..1]).text().contains(may_cost)
+  met = player.press(cards[1..]).text()
+  expect met.contains("Bravo!") and not has_warning(met)
+}
+
+test "the longest hint that a strip could hold fits beside the hand" {
+  billing = each(Billing.all)
+  for request in billing.favorites() {
+    for size in 1..=billing.beats {
+      line = way_line("Coach: for", Way { request, cards: List.filled(size, Card(5)) })
+      expect line.char_count() <= hand.width
+      expect line.contains("{request}") and advised(line) == "5".repeat(size)
+    }
+  }
 }
 
 test "with no way to any request, the coach says so and charges nothing" {

@@ -1,4 +1,4 @@
-// Plays a whole show in the built program, PROGRAM, on a terminal of its own.
+// Plays shows in the built program, PROGRAM, on a terminal of its own.
 import exec
 import net
 import settings
@@ -16,6 +16,9 @@ const show_42: List<(Text, Text)> = [
   ("pn", "You scored 332, and the house 366."),
 ]
 
+// The coach tries as many positions here as she ever does.
+const show_328: List<(Text, Text)> = [("\rpnpn5h", "may cost another request.")]
+
 // Plays the program's output on `screen`, which is a terminal emulator, until that shows `text`.
 fn wait_for(terminal: net.Conn, edit screen: tui.Pane, text: Str) {
   while not screen.frame(0).text().contains(text) {
@@ -24,7 +27,7 @@ fn wait_for(terminal: net.Conn, edit screen: tui.Pane, text: Str) {
   }
 }
 
-fn main() {
+fn play(show: Int, steps: [(Text, Text)]) {
   program = settings.program("PROGRAM") else panic("PROGRAM isn't set")
   options = exec.Start {
     input: :terminal,
@@ -34,11 +37,11 @@ fn main() {
     input_permit: exec.any_input(),
   }
 
-  :started(child) = exec.start("{program} 42", options) else panic("it didn't start")
+  :started(child) = exec.start("{program} {show}", options) else panic("it didn't start")
   terminal = Exec.stream(child, :input) else panic("it has no terminal")
   var screen = tui.Pane.new(80, 24, 0)
   wait_for(terminal, edit screen, "The Foot Juggler's Cards")
-  for (keys, text) in show_42 {
+  for (keys, text) in steps {
     terminal.add(keys.bytes)
     wait_for(terminal, edit screen, text)
   }
@@ -48,4 +51,9 @@ fn main() {
   // Read to the end, since it can't end while the terminal's buffer is full.
   while tasks.limit_waits(10s, () => terminal.next()) is not none {}
   if not exec.wait_for_end(child) is :exited(0) { panic("it didn't end cleanly") }
+}
+
+fn main() {
+  play(42, show_42)
+  play(328, show_328)
 }
