@@ -513,3 +513,20 @@ test "a screen with no room for the arcs still shows the cards" {
   var player = Player.new(size: (60, 17))
   expect player.press("5").text().contains("Beat 2: the ball")
 }
+
+fn asks_for_room(screen: Str) -> Bool { screen.contains("Enlarge to 80x24") }
+
+test "the rules, the cards, the replay and the curtain ask for 80 by 24 until they have it" {
+  size = each((70, 20), (60, 17), (80, 24))
+  var player = Player.new(12, size)
+  expect asks_for_room(player.press(each("?", "", "p", "pnpnpn")).text()) == (size != (80, 24))
+}
+
+test "asking for 80 by 24 hides neither the score, the hand nor the hint" {
+  [cards] = offers(screen_after("95h", 12), ", lay ") else panic("there's no hint")
+  var player = Player.new(12, each((70, 20), (60, 17)))
+  screen = player.press("95h").text()
+  expect asks_for_room(screen) and screen.contains("Score -5") and screen.contains("lay {cards}.")
+  expect cards_of("0123456789")
+    .all(card => ["│ {card} │", "┃ {card} ┃"].any(it => screen.contains(it)))
+}
