@@ -145,7 +145,7 @@ test "on every beat of a show, a card is highlighted just when its key lays it" 
   }
 }
 
-test "a small screen lights no unsafe card, and asks to be enlarged unless it shows the whole hand" {
+test "a small screen lights no unsafe card, and asks to be enlarged" {
   var player = Player.new(42)
   player.skip_to(:gala)
   _ = player.press("5")
@@ -160,7 +160,8 @@ test "a small screen lights no unsafe card, and asks to be enlarged unless it sh
       if columns < 17 or rows == 0 { continue }
       is_warned = player.press("").text().contains("Enlarge to 80x24")
       expect is_warned or lit == safe
-      expect is_warned == (columns < 60 or rows < 17)
+      expect is_warned == (columns < 80 or rows < 24)
+      if columns >= 60 and rows >= 17 { expect lit == safe }
     }
   }
 }
@@ -516,6 +517,12 @@ test "a screen with no room for the arcs still shows the cards" {
 
 fn asks_for_room(screen: Str) -> Bool { screen.contains("Enlarge to 80x24") }
 
+fn faces(screen: Str) -> List<Card> {
+  cards_of("0123456789").filter(card => {
+    screen.contains("│ {card} │") or screen.contains("┃ {card} ┃")
+  })
+}
+
 test "the rules, the cards, the replay and the curtain ask for 80 by 24 until they have it" {
   size = each((70, 20), (60, 17), (80, 24))
   var player = Player.new(12, size)
@@ -527,6 +534,47 @@ test "asking for 80 by 24 hides neither the score, the hand nor the hint" {
   var player = Player.new(12, each((70, 20), (60, 17)))
   screen = player.press("95h").text()
   expect asks_for_room(screen) and screen.contains("Score -5") and screen.contains("lay {cards}.")
-  expect cards_of("0123456789")
-    .all(card => ["│ {card} │", "┃ {card} ┃"].any(it => screen.contains(it)))
+  expect faces(screen).size == 10
+}
+
+// The rules, the cards, a replay, the curtain and a house routine.
+const to_each_scene: List<Text> = ["?", "", "pnpn5p", "pnpnpn", "pnpnpn2"]
+
+test "every scene asks for 80 by 24 on just the screens that are smaller" {
+  var player = Player.new(12)
+  _ = player.press(each(to_each_scene))
+  for columns in [17, 18, 34, 35, 59, 60, 61, 79, 80, 81, 200] {
+    for rows in 1..=26 {
+      player.session.resize((columns, rows))
+      screen = player.press("").text()
+      expect asks_for_room(screen) == (columns < 80 or rows < 24)
+      expect asks_for_room(screen) or not screen.contains("…")
+    }
+  }
+}
+
+// The score, the coach's cards and her warning, and each card's face.
+fn essentials(screen: Str) -> (List<Text>, Text?, Bool, List<Card>) {
+  scores = offers(screen, "Score ") + offers(screen, "You scored ")
+  (scores, advised(screen), has_warning(screen), faces(screen))
+}
+
+type SmallColumns = Int where 60 <= it <= 80
+type SmallRows = Int where 17 <= it <= 24
+
+test "from 60 by 17 up, the keys, the score, the hand and the advice are as on a full screen" (
+  seed: u32,
+  billing: Billing,
+  choices: List<u8>,
+  columns: SmallColumns,
+  rows: SmallRows,
+) {
+  var full = Player.new(seed), small = Player.new(seed, (Int(columns), Int(rows)))
+  full.skip_to(billing)
+  small.skip_to(billing)
+  for choice in choices.first_items(20) {
+    keys = every_key[choice % every_key.size] + if choice % 3 == 0 { "h" } else { "" }
+    expect essentials(small.press(keys).text()) == essentials(full.press(keys).text())
+    expect small.app == full.app
+  }
 }
