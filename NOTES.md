@@ -34,5 +34,5 @@
 - A hint too long for its line gives the trick's number without its name.
 - A hint shows from the beat on which it was asked for, for as long as the strip follows it. On an earlier beat, the coach can be asked afresh.
 - A hint is free if it finds no way, or only one that's already on the screen or paid for. Other cards for a request that's ready are an ordinary hint. Taking cards back doesn't refund it, so a score can be negative.
-- Under 60 columns or 17 rows, the request to enlarge the screen takes the place of the title and the score. The keys still work.
+- Under 80 columns or 24 rows, every screen asks for 80 by 24 on its top line, where it may shorten the title. Under 60 columns or 17 rows, the request takes the place of the title and the score. The keys still work.
 - "Another show" deals the show with the next number.

@@ -8,7 +8,7 @@ A pattern laid twice running is a trick, and the audience calls for some by name
     tmp/main      # a new show
     tmp/main 42   # show 42, which is the same every time
 
-It's drawn for 80 columns by 24 rows or more, in a font that has Braille characters. For a first trick in show 42, press Enter, type `34630630`, and press `p` to watch it.
+It's drawn for 80 columns by 24 rows or more, in a font that has Braille characters, and asks you to enlarge a smaller screen. For a first trick in show 42, press Enter, type `34630630`, and press `p` to watch it.
 
 | Key | What it does |
 |-|-|
@@ -48,7 +48,8 @@ The proofs say what each answer is, and don't rule out a crash.
 
 ## What's only tested or checked
 - That the hand can meet every request is checked on every deal, and the game won't offer one that fails. That the check passes is tested for every set of requests.
-- That the lit cards are just the playable ones is tested in all three acts, on screens from 60 by 17 to 250 by 80. A smaller screen can hide some or all of the hand, and asks to be enlarged. That, and that no unsafe card is lit there, are tested on one hand.
+- That the lit cards are just the playable ones is tested in all three acts, on screens from 60 by 17 to 250 by 80. A smaller screen can hide some or all of the hand. That no unsafe card is lit there is tested on one hand.
+- Every screen is tested to ask for 80 by 24 just when it's smaller, and from 60 by 17 up to show the score, the hand and the coach's advice all the same.
 - The coach is tested to lead from the first beat through every set of requests, even with no spare cards, and on sampled deals after a false start has been taken back. She agrees with a search of every run of cards on the last ten beats of sampled deals, and finds a way from any beat of a random routine that meets a request, with only that routine's cards.
 - That she says the requests can't all be met just when that's so, and prefers a ready request that keeps the rest, is tested against a slow model, in sampled Evenings and Galas with few beats to spare. She also finds a plan from any beat of a random routine that meets every request, with only that routine's cards. Her speed was measured by hand.
 - The keys, the replay and the other screens are tested, and a script plays a whole show in the built program.

@@ -5,8 +5,7 @@ import ./board
 import ./look
 import ./score { Score }
 
-pub fn show(seed: u32, outcomes: [Outcome]) {
-  ui.label("The curtain falls on show {seed}", style: look.strong)
+pub fn show(outcomes: [Outcome]) {
   ui.column(height: :fill, gap: 1, padding: (2, 1), () => {
     for at, outcome in outcomes { ui.column(() => act_summary(at + 1, outcome)) }
 

@@ -1,4 +1,4 @@
-// The page that explains the game. It has to fit in 80 columns and 23 rows.
+// The page that explains the game. It has to fit in 80 columns and 22 rows, under its title.
 import extra/term_ui as ui
 import extra/tui { Style }
 import ./look
@@ -6,7 +6,6 @@ import ./routine { Prop, long_flight }
 import ./score { full_strip_bonus, request_bonus }
 
 pub fn show() {
-  ui.label("The Foot Juggler's Cards", style: look.strong)
   ui.column(height: :fill, gap: 1, padding: (2, 1), () => {
     ui.text(
       "She lies on her back and kicks on every beat: left, right, left. You lay a card on each "

@@ -21,18 +21,49 @@ import ./theater
 // This runs again after every key or timer, so change the state only inside a handler, such as
 // `if ui.is_pressed(…)` or `if ui.every(…)`.
 pub fn show(edit app: App) {
-  match app.scene {
-    :rules => rules_page(edit app)
-    :cards => {
-      ui.with_size((columns, rows) => card_table(app, columns, rows))
-      card_keys(edit app)
+  ui.with_size((columns, rows) => {
+    top_line(app, columns, rows)
+    match app.scene {
+      :rules => rules_page(edit app)
+      :cards => {
+        card_table(app, columns)
+        card_keys(edit app)
+      }
+      :performance(playing) => performance(edit app, playing)
+      :curtain => curtain_call(edit app)
+      :house_performance(_, playing) => house_performance(edit app, playing)
     }
-    :performance(playing) => performance(edit app, playing)
-    :curtain => curtain_call(edit app)
-    :house_performance(billing, playing) => house_performance(edit app, billing, playing)
-  }
+  })
 
   if ui.is_pressed(:char('q')) { ui.quit() }
+}
+
+// Every scene is drawn for a screen of this size.
+const full_columns = 80
+const full_rows = 24
+
+// The card table with no arcs, counting its header and its line of keys.
+const least_rows = board.height + strip.height + stage.height + 2
+
+// The request for a larger screen shares the title's row, so that it hides nothing below.
+fn top_line(app: App, columns: Size, rows: Size) {
+  enlarge = "Enlarge to {full_columns}x{full_rows}"
+  if columns < hand.width or rows < least_rows {
+    ui.label("{enlarge} to see everything.", style: look.warning)
+    return
+  }
+
+  ui.row(gap: 2, () => {
+    if columns < full_columns or rows < full_rows { ui.label("{enlarge}.", style: look.warning) }
+    match app.scene {
+      :rules => ui.label("The Foot Juggler's Cards", style: look.strong)
+      :cards => header(app.billing, app.house, "Score {app.points()}")
+      :performance(playing) =>
+        header(app.billing, app.house, "Score {app.points_for(playing.so_far())}")
+      :curtain => ui.label("The curtain falls on show {app.seed}", style: look.strong)
+      :house_performance(billing, playing) => header(billing, playing.so_far(), "The house routine")
+    }
+  })
 }
 
 fn rules_page(edit app: App) {
@@ -43,16 +74,7 @@ fn rules_page(edit app: App) {
   }
 }
 
-// The card table with no arcs, counting its header and its line of keys.
-const least_rows = board.height + strip.height + stage.height + 2
-
-fn card_table(app: App, columns: Size, rows: Size) {
-  if columns < hand.width or rows < least_rows {
-    ui.label("Enlarge to 80x24 to see everything.", style: look.warning)
-  } else {
-    header(app.billing, app.house, "Score {app.points()}")
-  }
-
+fn card_table(app: App, columns: Size) {
   board.show(app.act, app.advice()?.warning)
   ui.canvas((edit frame) => {
     window = Window.around(app.act.routine.beat(), frame.columns)
@@ -64,7 +86,7 @@ fn card_table(app: App, columns: Size, rows: Size) {
   })
 
   ui.row(height: :fixed(stage.height), () => {
-    ui.column(width: :fixed(hand.width + 1), () => {
+    ui.column(width: :fixed(min(hand.width + 1, columns)), () => {
       ui.label(prompt(app.act))
       ui.canvas(height: :fixed(hand.height), (edit frame) => {
         hand.draw(edit frame, app.act, app.picked())
@@ -73,18 +95,17 @@ fn card_table(app: App, columns: Size, rows: Size) {
       notice_line(app)
     })
 
-    ui.canvas(width: :at_most(stage.width), (edit frame) => {
-      if frame.columns == stage.width {
+    if columns > hand.width + stage.width {
+      ui.canvas(width: :fixed(stage.width), (edit frame) => {
         stage.draw(edit frame, app.act.routine, F64(app.act.routine.beat()))
-      }
-    })
+      })
+    }
   })
 
   key_line("0-9 lay  ←→ pick  Enter lay it  u undo  h hint (-{hint_price})  p perform  ? rules")
 }
 
 fn performance(edit app: App, playing: Replay) {
-  header(app.billing, app.house, "Score {app.points_for(playing.so_far())}")
   theater.show(playing)
   next = if app.billing is :gala { "end the show" } else { "next act" }
   key_line("{theater.key_help(playing)}  Esc back to the cards  n {next}")
@@ -92,8 +113,7 @@ fn performance(edit app: App, playing: Replay) {
   if ui.is_pressed(:char('n')) { app.take_bow() }
 }
 
-fn house_performance(edit app: App, billing: Billing, playing: Replay) {
-  header(billing, playing.so_far(), "The house routine")
+fn house_performance(edit app: App, playing: Replay) {
   theater.show(playing)
   key_line("{theater.key_help(playing)}  Esc back")
   replay_keys(edit app)
@@ -105,7 +125,7 @@ fn replay_keys(edit app: App) {
 }
 
 fn curtain_call(edit app: App) {
-  curtain.show(app.seed, app.outcomes)
+  curtain.show(app.outcomes)
   key_line("1-{Billing.all.size} watch the house routine  a another show")
   for billing in Billing.all {
     if is_digit_pressed(Int(billing) + 1) { app.watch_house(billing) }
@@ -116,11 +136,9 @@ fn curtain_call(edit app: App) {
 
 fn header(billing: Billing, house: Act, status: Str) {
   title = "Act {Int(billing) + 1} of {Billing.all.size}: {billing.title}"
-  ui.row(gap: 2, () => {
-    ui.label(title, style: look.strong, width: :fill)
-    ui.label("House {Score.of(house).total()}", style: look.faint)
-    ui.label(status, style: look.strong)
-  })
+  ui.label(title, style: look.strong, width: :fill)
+  ui.label("House {Score.of(house).total()}", style: look.faint)
+  ui.label(status, style: look.strong)
 }
 
 fn key_line(keys: Str) { ui.label("{keys}  q quit", style: look.faint) }

@@ -535,6 +535,7 @@ test "asking for 80 by 24 hides neither the score, the hand nor the hint" {
   screen = player.press("95h").text()
   expect asks_for_room(screen) and screen.contains("Score -5") and screen.contains("lay {cards}.")
   expect faces(screen).size == 10
+  expect screen.lines().any(line => line.trim_end().ends_with("lay {cards}."))
 }
 
 // The rules, the cards, a replay, the curtain and a house routine.
@@ -576,5 +577,13 @@ test "from 60 by 17 up, the keys, the score, the hand and the advice are as on a
     keys = every_key[choice % every_key.size] + if choice % 3 == 0 { "h" } else { "" }
     expect essentials(small.press(keys).text()) == essentials(full.press(keys).text())
     expect small.app == full.app
+  }
+}
+
+test "the keys work on a screen with no room at all" {
+  var player = Player.new(12, each((0, 0), (1, 1), (80, 0), (0, 24))), full = Player.new(12)
+  for key in "?\r95hupnpnpn2\x1ba".chars {
+    (_, _) = (player.press("{key}"), full.press("{key}"))
+    expect player.app == full.app
   }
 }
