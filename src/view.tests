@@ -587,3 +587,14 @@ test "the keys work on a screen with no room at all" {
     expect player.app == full.app
   }
 }
+
+test "on every step of a replay, the strip's end mark is whole or absent" {
+  var player = Player.new(42)
+  _ = player.press("34630630p ")
+  for _ in 0..20 {
+    screen = player.press(right).text()
+    expect screen.count("┤") == screen.count("┤end")
+  }
+
+  expect player.press("").text().contains("The audience is on its feet!")
+}
