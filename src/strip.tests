@@ -70,3 +70,23 @@ test "the next beat is in sight, and so is every landing if there's room" (beat:
   expect 0 <= window.first <= beat < window.end
   if columns >= 36 { expect window.column(Int(beat) + 9) + beat_width <= columns }
 }
+
+test "at any width and any scroll, the row of beats has only whole words" {
+  act = act_of(16, "")
+  for columns in 0..=90 {
+    for beat in 0..=act.beats + highest_card {
+      var frame = Frame.new((columns, height))
+      window = Window.around(beat, columns)
+      draw(edit frame, act, window)
+      numbers = List.filled_by(act.beats, at => "{at + 1}")[min(window.first, act.beats)..]
+      whole: List<Text> = ["beat"] + numbers + ["┤end"]
+      words = (frame.text().lines().get(number_row) else "").words().map(word => copy word)
+      expect whole.starts_with(words)
+
+      // It isn't left out where there's room for it.
+      if window.first <= act.beats and window.column(act.beats) + 4 <= columns {
+        expect words == whole
+      }
+    }
+  }
+}
