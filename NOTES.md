@@ -26,6 +26,7 @@
 - A pattern of one card has to come four times to count. Rests alone are never a trick, and 5151 is 51 twice.
 - A passage runs for as long as its pattern does, even partway round. Passages of different tricks may overlap, and each scores.
 - Brackets have two rows, so where three passages overlap, one is drawn over another. A bracket shows its trick's name only if all of the name is in sight.
+- The strip's end mark is whole or absent, and a strip with no room for one beat isn't drawn.
 - Any pattern that repeats is a trick, even one that couldn't be kept up for ever.
 - A throw may land after the strip's end, but not on another object's beat. In the replay she keeps whatever lands after her last card, piled on her feet.
 - An act may be performed, and left, before its strip is full. Once it's left, it can't be changed.

@@ -11,6 +11,7 @@ pub const margin = 6
 
 const number_row = 2
 const passage_rows = [3, 4]
+const end_mark = "┤end"
 
 // The beats that fit on the screen, from `first` up to `end`.
 pub data Window { first: Int, end: Int }
@@ -27,6 +28,9 @@ pub fn Window.around(beat: Int, columns: Size) -> Window {
 pub fn Window.column(self, beat: Int) -> Int { margin + (beat - @first) * beat_width }
 
 pub fn draw(edit frame: Frame, act: Act, window: Window) {
+  // With no room for one whole beat, its number would be cut into another's.
+  if frame.columns < margin + beat_width { return }
+
   for beat in window.first..window.end {
     (text, style) = slot(act, beat)
     frame.put(window.column(beat), Int(foot_on(beat)), text, style)
@@ -36,8 +40,10 @@ pub fn draw(edit frame: Frame, act: Act, window: Window) {
     }
   }
 
-  if act.beats < window.end {
-    frame.put(window.column(act.beats), number_row, "┤end", look.faint)
+  // The mark is wider than a beat, so its beat can be in sight when it doesn't fit.
+  end_column = window.column(act.beats)
+  if margin <= end_column <= frame.columns - end_mark.char_count() {
+    frame.put(end_column, number_row, end_mark, look.faint)
   }
 
   draw_passages(edit frame, Score.of(act).awards, window)
