@@ -40,7 +40,7 @@ In the Evening she always settles whether both can be met. In a Gala she stops a
 - A trick is *performed* when its cards go round at least twice and for at least four beats, from any of them and on any beat. Rests alone aren't a trick, and nor is a shorter pattern repeated. Every performance is found, at its full length and as the right trick, and nothing else is.
 - A trick scores, and a request is met, exactly when it has been performed. No later card can undo that.
 - Each trick scores once in an act: the cards of its best passage added up, and 25 more if it was requested. Before hints, the act's score is the sum of those, and 10 for a full strip. Adding up the acts, and showing the scores, are only tested.
-- Any cards that the coach finds, for a hint or a "ready" request, can be laid and then meet that request. A hint is always for a request that's still open. That she finds a way whenever there is one is only tested.
+- Any cards that the coach finds, for a hint or a "ready" request, can be laid and then meet that request. A hint is always for a request that's still open. For a hint that's the start of a longer plan, this is checked on every call. That she finds a way whenever there is one is only tested.
 - Unless her advice carries a warning, there are more cards that can be laid after it and meet every request. That holds because she checks her whole plan on every call. Putting the advice and its warning on the screen is only tested.
 - Asking for a hint changes no card, and costs 5 if it brings up a route that you haven't paid for, or else nothing. Which hint is on the screen, as you lay cards and take them back, is only tested.
 
@@ -51,7 +51,7 @@ The proofs say what each answer is, and don't rule out a crash.
 - That the lit cards are just the playable ones is tested in all three acts, on screens from 60 by 17 to 250 by 80. A smaller screen can hide some or all of the hand. That no unsafe card is lit there is tested on one hand.
 - Every screen is tested to ask for 80 by 24 just when it's smaller, and from 60 by 17 up to show the score, the hand and the coach's advice all the same.
 - The coach is tested to lead from the first beat through every set of requests, even with no spare cards, and on sampled deals after a false start has been taken back. She agrees with a search of every run of cards on the last ten beats of sampled deals, and finds a way from any beat of a random routine that meets a request, with only that routine's cards.
-- That she says the requests can't all be met just when that's so, and prefers a ready request that keeps the rest, is tested against a slow model, in sampled Evenings and Galas with few beats to spare. She also finds a plan from any beat of a random routine that meets every request, with only that routine's cards. Her speed was measured by hand.
+- That she says the requests can't all be met just when that's so, and prefers a ready request that keeps the rest, is tested against a slow model, in sampled Evenings and Galas with few beats to spare. She also finds a plan from any beat of a random routine that meets every request, with only that routine's cards, and never gives up on the house routine. Her speed was measured by hand.
 - The keys, the replay and the other screens are tested, and a script plays a whole show in the built program.
 
 ## The code

@@ -28,3 +28,14 @@ test "she advises a ready request whenever one keeps the rest in reach" (seed: u
     act.lay(chosen)
   }
 }
+
+// The model is too slow for the first beats of a real deal, but there the house shows a way.
+test "on the house routine, she never says that the requests can't all be met" (seed: u32) {
+  var rng = random.new(seed)
+  dealt = dealer.deal(each(Billing.evening, Billing.gala), edit rng)
+  var act = copy dealt.act
+  for card in dealt.house.routine.cards() {
+    if advise(act) is some(advice) { expect advice.warning != :cannot_meet_all }
+    act.lay(card)
+  }
+}
