@@ -5,7 +5,8 @@
 - **How do three objects start on two feet?** The barrel is on the left foot for beat 1, the ball is on the right for beat 2, and the table is already in the air, due on beat 3.
 - **Does "safe" look ahead?** No. A card is safe if this throw is. Some throw is always safe, but the player may have used up its cards, and then takes cards back or bows early.
 - **Is "wherever it starts" a place on the strip, or a place in the pattern?** Both. 630, 306 and 063 are one trick, on any beat and either foot. 603 is another.
-- **If a Gala's three requests can't all be met, should the coach keep two in reach?** She doesn't try to. She warns, and gives a way to the nearest.
+- **Does a fresh attempt that's begun from the list open at the rules?** No, at the cards, as "another show" does. The rules come up by themselves only when the game starts with a fresh attempt.
+- **What if the book is changed from outside while a game has it open?** The game leaves it as it is, and says "Not saved" until it's put back or removed.
 
 ## Rules that must always hold
 1. No two objects ever land on the same beat.
@@ -20,6 +21,10 @@
 10. The coach sees no way only when there's none.
 11. While every open request can be met, the coach never advises cards that lose one, unless the screen warns me that they may.
 12. She says that the requests can't all be met only when that's so.
+13. However the game stops, even killed while saving, it comes back with every change that I saw, unless the screen said "Not saved".
+14. Stopping and going on never changes a card or a score. Hints stay paid for, and I never pay twice for one.
+15. A show's best never goes down.
+16. A book that can't be read, has been damaged or holds cards that couldn't have been laid is never played from or written over.
 
 ## Other rules
 - The acts have 16, 24 and 36 beats, and 1, 2 and 3 requests. The whole hand is dealt face up: the house routine's cards and 8 spares.
@@ -31,9 +36,18 @@
 - A throw may land after the strip's end, but not on another object's beat. In the replay she keeps whatever lands after her last card, piled on her feet.
 - An act may be performed, and left, before its strip is full. Once it's left, it can't be changed.
 - Of the ways that keep every request in reach, the coach takes the first ready one, then the nearest, and then the start of the shortest routine that meets them all. The nearest leads in with cards that another open request needs only if there's no other way.
+- If a Gala's three requests can't all be met, she needn't keep two in reach. She warns, and gives a way to the nearest.
 - Her warning takes the place of the heading over the requests, for as long as its advice shows.
 - A hint too long for its line gives the trick's number without its name.
 - A hint shows from the beat on which it was asked for, for as long as the strip follows it. On an earlier beat, the coach can be asked afresh.
 - A hint is free if it finds no way, or only one that's already on the screen or paid for. Other cards for a request that's ready are an ordinary hint. Taking cards back doesn't refund it, so a score can be negative.
 - Under 80 columns or 24 rows, every screen asks for 80 by 24 on its top line, where it may shorten the title. Under 60 columns or 17 rows, the request takes the place of the title and the score. The keys still work.
-- "Another show" deals the show with the next number.
+- "Another show" is the show with the next number.
+- A change is laying a card, taking one back, buying a hint or ending an act. So is asking, a beat sooner, for a hint that's paid for. A key that's refused, free advice, a replay and opening a show aren't changes, and don't move a show up the list.
+- An attempt whose cards have all been taken back is still unfinished. The picked card and the answer to my last key aren't kept.
+- A fresh attempt pays for its own hints, whatever an earlier one bought.
+- A replay of my own act counts that act's hints against its score from the first beat.
+- A best's curtain that's opened from the list doesn't call it new, and has no "another show". There b returns to the list, as Esc does.
+- After a save has failed, the game tries again at the next change, and once more as it ends. If that fails too, it says why once the screen is put back.
+- If the book's folder is removed during play, the next save makes it again, with the whole book. If it can't be made at the start, the game exits with 1.
+- "Not saved" begins the top line. Under 28 columns, it moves the request for room down a line.
