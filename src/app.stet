@@ -3,6 +3,7 @@
 import random
 import ./act { Act, Refusal, follows, is_playable }
 import ./advice { Advice, Warning, advise, ready_ways }
+import ./attempt { Attempt, Bow, Hint }
 import ./coach { Way }
 import ./dealer
 import ./repertoire { Billing }
@@ -18,12 +19,20 @@ pub type Notice = refused(Card, Refusal) | no_way | ready(Advice) | nothing_to_h
 pub type Scene = rules | cards | performance(Replay) | curtain | house_performance(Billing, Replay)
 
 // An act that's over.
-pub data Outcome { billing: Billing, act: Act, house: Act, points: Int }
+pub data Outcome { billing: Billing, act: Act, house: Act, hints_bought: Size }
 
-// A way that was bought. `route` starts at the first beat, so that it still applies after its cards
-// have been laid and taken back. But the cards before `asked_on` are the player's, and aren't
-// advice.
-data Hint { route: Way, asked_on: Size, warning: Warning? }
+pub fn Outcome.points(self) -> Int { @points_for(@act) }
+
+// The player's points for this much of the act.
+pub fn Outcome.points_for(self, part: Act) -> Int { points_after_hints(part, @hints_bought) }
+
+fn Outcome.bow(self) -> Bow {
+  Bow { cards: @act.routine.cards(), hints_bought: @hints_bought }
+}
+
+fn points_after_hints(act: Act, hints_bought: Size) -> Int {
+  Score.of(act).total() - hint_price * hints_bought
+}
 
 pub type App {
   pub readonly seed: u32,
@@ -43,6 +52,39 @@ fn App.opening(seed: u32, billing: Billing, take outcomes: List<Outcome>) -> App
   var rng = random.stream(seed, Int(billing))
   deal = dealer.deal(billing, edit rng)
   App { seed, outcomes, billing, act: deal.act, house: deal.house }
+}
+
+fn App.is_over(self) -> Bool { @outcomes.size >= Billing.all.size }
+
+pub fn App.attempt(self) -> Attempt {
+  bows = @outcomes.map(outcome => outcome.bow())
+  if @is_over() { return Attempt { bows } }
+  Attempt { bows, cards: @act.routine.cards(), hints: @hints }
+}
+
+// Deals the show and lays the attempt's cards again, which ends at the cards or at the curtain.
+// Returns none if the attempt couldn't have been played.
+pub fn App.resume(seed: u32, attempt: Attempt) -> App? {
+  var app = App.new(seed)
+  for bow in attempt.bows {
+    if app.is_over() { return none }
+    app.act = try app.act.after(bow.cards)
+    app.end_act(bow.hints_bought)
+  }
+
+  if app.is_over() and not (attempt.cards.is_empty() and attempt.hints.is_empty()) { return none }
+  if not attempt.hints.all(hint => is_sound(hint, app.act)) { return none }
+  app.act = try app.act.after(attempt.cards)
+  app.hints = attempt.hints
+  app
+}
+
+// The hint's route can be laid from the first beat of `dealt`, and meets one of its requests.
+fn is_sound(hint: Hint, dealt: Act) -> Bool {
+  later = dealt.after(hint.route.cards) else return false
+  hint.asked_on < hint.route.cards.size
+    and dealt.requests.has(hint.route.request)
+    and Score.of(later).has(hint.route.request)
 }
 
 // The card that Enter would lay: the first safe one from the cursor on, or else the highest.
@@ -78,7 +120,7 @@ pub fn App.take_back(edit self) {
 pub fn App.points(self) -> Int { @points_for(@act) }
 
 // The player's points for this much of their act.
-pub fn App.points_for(self, part: Act) -> Int { Score.of(part).total() - hint_price * @hints.size }
+pub fn App.points_for(self, part: Act) -> Int { points_after_hints(part, @hints.size) }
 
 // What's left to lay of a hint that the routine has followed so far.
 fn App.hint(self) -> Advice? {
@@ -149,13 +191,16 @@ pub fn App.open_rules(edit self) { @scene = :rules }
 
 // Leaves the rules or a replay.
 pub fn App.go_back(edit self) {
-  @scene = if @outcomes.size == Billing.all.size { :curtain } else { :cards }
+  @scene = if @is_over() { :curtain } else { :cards }
 }
 
 // Keeps the points of the act that's being performed, and deals the next one if there is one.
 pub fn App.take_bow(edit self) {
-  if @scene is not :performance(_) { return }
-  @outcomes.push(Outcome { billing: @billing, act: @act, house: @house, points: @points() })
+  if @scene is :performance(_) { @end_act(@hints.size) }
+}
+
+fn App.end_act(edit self, hints_bought: Size) {
+  @outcomes.push(Outcome { billing: @billing, act: @act, house: @house, hints_bought })
   match Billing.all.get(@outcomes.size) {
     some(next) => self = App.opening(@seed, next, @outcomes)
     none => @scene = :curtain

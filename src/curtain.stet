@@ -9,7 +9,7 @@ pub fn show(outcomes: [Outcome]) {
   ui.column(height: :fill, gap: 1, padding: (2, 1), () => {
     for at, outcome in outcomes { ui.column(() => act_summary(at + 1, outcome)) }
 
-    points = outcomes.sum(outcome => outcome.points)
+    points = outcomes.sum(outcome => outcome.points())
     house = outcomes.sum(outcome => Score.of(outcome.house).total())
     ui.label(
       "You scored {points}, and the house {house}. {verdict(points, house)}",
@@ -27,7 +27,7 @@ fn act_summary(number: Int, outcome: Outcome) {
 
   ui.label("   {requests.join("   ")}")
   ui.label(
-    "   You   {"{outcome.points}".pad_start(4)}   {board.digits(outcome.act.routine.cards())}"
+    "   You   {"{outcome.points()}".pad_start(4)}   {board.digits(outcome.act.routine.cards())}"
   )
   house_points = "{Score.of(outcome.house).total()}".pad_start(4)
   ui.label(

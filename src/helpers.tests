@@ -1,4 +1,5 @@
 import ./act { Act, Hand }
+import ./app { App }
 import ./routine { Card, Routine }
 import ./trick { Trick }
 
@@ -30,4 +31,21 @@ pub fn act_of(beats: Size, hand: Str, requests: [Str] = [], laid: Str = "") -> A
   for card in cards_of(hand) { dealt[card] += 1 }
   act = Act.new(beats, dealt, requests.map(digits => trick_of(digits)))
   act.after(cards_of(laid)) else panic("{laid} can't be laid")
+}
+
+// Makes one move, which is most often to lay one of the safe cards. It does nothing at the curtain.
+pub fn make_move(edit app: App, choice: u8) {
+  if app.scene is :curtain { return }
+  safe = app.act.safe_cards()
+  match choice % 10 {
+    0 => bow(edit app)
+    1 | 2 => app.ask_for_hint()
+    3 | 4 => app.take_back()
+    else => if not safe.is_empty() { app.lay(safe[choice / 10 % safe.size]) }
+  }
+}
+
+pub fn bow(edit app: App) {
+  app.perform()
+  app.take_bow()
 }
