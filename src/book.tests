@@ -1,0 +1,53 @@
+import ./attempt { Bow }
+import ./routine { Card }
+
+// The book doesn't look inside an attempt, so one card is enough to tell them apart.
+fn marked(card: Card) -> Attempt { Attempt { cards: [card] } }
+
+test "a higher total replaces the best, and a tie or a lower one doesn't" {
+  var book = Book.new()
+  expect book.keep_finished(42, Finish { attempt: marked(1), total: -5 })
+  expect book.keep_finished(42, Finish { attempt: marked(2), total: 43 })
+  expect not book.keep_finished(42, Finish { attempt: marked(3), total: each(43, 38) })
+  book.keep_unfinished(42, marked(4))
+  expect book.best(42) == Finish { attempt: marked(2), total: 43 }
+}
+
+test "an unplayed show is found past the highest number" {
+  var book = Book.new()
+  for show in [u32.max_value(), 0] { book.keep_unfinished(show, marked(1)) }
+  expect book.unplayed(u32.max_value()) == 1 and book.unplayed(7) == 7
+}
+
+type Show = u32 where it < 4
+type Total = Int where -2 <= it <= 2
+
+// A change with a total finishes its attempt.
+data Change { show: Show, mark: Card, total: Total? }
+
+test "the book agrees with a list of every change" (changes: List<Change>) {
+  var book = Book.new()
+  for change in changes {
+    if change.total is some(total) {
+      _ = book.keep_finished(change.show, Finish { attempt: marked(change.mark), total })
+    } else {
+      book.keep_unfinished(change.show, marked(change.mark))
+    }
+  }
+
+  var latest = List<Change>()
+  for _, change in reverse changes {
+    if latest.all(later => later.show != change.show) { latest.push(change) }
+  }
+
+  expect book.shows() == latest.map(change => u32(change.show))
+  expect book.last_unfinished() == latest.first_where(change => change.total is none)?.show
+  for last in latest {
+    expect book.unfinished(last.show) == if last.total is none { marked(last.mark) } else { none }
+    finishes = changes.filter(change => change.show == last.show).filter_map(change => {
+      Finish { attempt: marked(change.mark), total: try change.total }
+    })
+
+    expect book.best(last.show) == finishes.sorted_by(finish => -finish.total).first()
+  }
+}
