@@ -122,6 +122,9 @@ pub fn App.points(self) -> Int { @points_for(@act) }
 // The player's points for this much of their act.
 pub fn App.points_for(self, part: Act) -> Int { points_after_hints(part, @hints.size) }
 
+// The points of the acts that are over.
+pub fn App.total(self) -> Int { @outcomes.sum(outcome => outcome.points()) }
+
 // What's left to lay of a hint that the routine has followed so far.
 fn App.hint(self) -> Advice? {
   laid = @act.routine.cards()

@@ -3,10 +3,12 @@
 // Runs the game on the terminal until the player quits.
 import cli
 import io
+import random
 import screen_io { ScreenIo }
 import terminal
 import extra/term_ui as ui
-import ./app { App }
+import ./book { Book }
+import ./game { Game }
 import ./view
 
 // The Foot Juggler's Cards: lay throw cards on a strip of beats, and keep three objects aloft.
@@ -16,16 +18,13 @@ data Options {
 
 Options is cli.Cli { seed as "SHOW" }
 
-// A show that the player didn't choose gets a number that's short enough to pass on.
-const random_seeds = 100_000
-
 // How long the program has to finish after a signal such as SIGTERM.
 const time_to_stop = 5s
 
 // Takes over the terminal, runs the view until it ends, and then puts the terminal back.
-fn run_on_screen(edit app: App) -> ui.Ending {
+fn run_on_screen(edit game: Game) -> ui.Ending {
   (ending, received) = terminal.full_screen(time_to_stop, screen => with ScreenIo = screen.io() {
-    ui.run(edit app, (edit draft, edit provider) => with ui.View = edit provider {
+    ui.run(edit game, (edit draft, edit provider) => with ui.View = edit provider {
       view.show(edit draft)
     })
   })
@@ -37,9 +36,8 @@ fn run_on_screen(edit app: App) -> ui.Ending {
 
 fn main() -> u8 {
   options = cli.read<Options>("foot-juggler") catch e { return cli.report(e) }
-  var app = App.new(options.seed else u32(Random.below(random_seeds)))
-  app.open_rules()
-  ending = run_on_screen(edit app) catch e {
+  var game = Game.start(Book.new(), options.seed, random.new(Random.below(Int.max_value())))
+  ending = run_on_screen(edit game) catch e {
     return io.report(1, "foot-juggler: can't use the terminal: {e}")
   }
 

@@ -7,6 +7,7 @@ import ./arcs
 import ./board
 import ./coach { Way }
 import ./curtain
+import ./game { Game }
 import ./hand
 import ./look
 import ./repertoire { Billing }
@@ -20,18 +21,19 @@ import ./theater
 
 // This runs again after every key or timer, so change the state only inside a handler, such as
 // `if ui.is_pressed(…)` or `if ui.every(…)`.
-pub fn show(edit app: App) {
+pub fn show(edit game: Game) {
   ui.with_size((columns, rows) => {
-    top_line(app, columns, rows)
-    match app.scene {
-      :rules => rules_page(edit app)
+    top_line(game.app, columns, rows)
+    match copy game.app.scene {
+      :rules => game.play((edit app) => rules_page(edit app))
       :cards => {
-        card_table(app, columns)
-        card_keys(edit app)
+        card_table(game.app, columns)
+        game.play((edit app) => card_keys(edit app))
       }
-      :performance(playing) => performance(edit app, playing)
-      :curtain => curtain_call(edit app)
-      :house_performance(_, playing) => house_performance(edit app, playing)
+      :performance(playing) => game.play((edit app) => performance(edit app, playing))
+      :curtain => curtain_call(edit game)
+      :house_performance(_, playing) =>
+        game.play((edit app) => house_performance(edit app, playing))
     }
   })
 
@@ -54,10 +56,14 @@ fn top_line(app: App, columns: Size, rows: Size) {
   }
 
   ui.row(gap: 2, () => {
-    if columns < full_columns or rows < full_rows { ui.label("{enlarge}.", style: look.warning) }
+    is_small = columns < full_columns or rows < full_rows
+    if is_small { ui.label("{enlarge}.", style: look.warning) }
     match app.scene {
       :rules => ui.label("The Foot Juggler's Cards", style: look.strong)
-      :cards => header(app.billing, app.house, "Score {app.points()}")
+      :cards => {
+        if not is_small { ui.label("Show {app.seed}", style: look.strong) }
+        header(app.billing, app.house, "Score {app.points()}")
+      }
       :performance(playing) =>
         header(app.billing, app.house, "Score {app.points_for(playing.so_far())}")
       :curtain => ui.label("The curtain falls on show {app.seed}", style: look.strong)
@@ -124,14 +130,14 @@ fn replay_keys(edit app: App) {
   if ui.is_pressed(:escape) { app.go_back() }
 }
 
-fn curtain_call(edit app: App) {
-  curtain.show(app.outcomes)
+fn curtain_call(edit game: Game) {
+  curtain.show(game.app.outcomes)
   key_line("1-{Billing.all.size} watch the house routine  a another show")
   for billing in Billing.all {
-    if is_digit_pressed(Int(billing) + 1) { app.watch_house(billing) }
+    if is_digit_pressed(Int(billing) + 1) { game.play((edit app) => app.watch_house(billing)) }
   }
 
-  if ui.is_pressed(:char('a')) { app = App.new(app.seed +% 1) }
+  if ui.is_pressed(:char('a')) { game.open_show(game.app.seed +% 1) }
 }
 
 fn header(billing: Billing, house: Act, status: Str) {

@@ -1,6 +1,8 @@
 // A Session runs the view with no terminal.
+import random
 import extra/tui { Frame }
 import ./advice { advise }
+import ./book { Book }
 import ./helpers { cards_of }
 import ./model
 import ./replay { tick_length }
@@ -14,15 +16,17 @@ const market_day_seed = 0
 // This one asks for 630, which takes two throws to lead into.
 const staircase_seed = 2
 
-type Player { app: App, session: ui.Session }
+type Player { game: Game, session: ui.Session }
 
 fn Player.new(seed: u32 = market_day_seed, size: (Int, Int) = (80, 24)) -> Player {
-  Player { app: App.new(seed), session: ui.Session.new(size) }
+  var game = Game.start(Book.new(), seed, random.new(0))
+  game.play((edit app) => app.go_back())
+  Player { game, session: ui.Session.new(size) }
 }
 
 fn Player.press(edit self, keys: Str) -> Frame {
   @session.send_keys(keys)
-  @session.render((edit provider) => with ui.View = edit provider { show(edit @app) })
+  @session.render((edit provider) => with ui.View = edit provider { show(edit @game) })
 }
 
 fn Player.wait(edit self, time: Duration) -> Frame {
@@ -42,7 +46,7 @@ fn screen_after(keys: Str, seed: u32 = market_day_seed) -> Text {
 fn laid_after(keys: Str) -> List<Int> {
   var player = Player.new()
   _ = player.press(keys)
-  player.app.act.routine.cards().map(card => Int(card))
+  player.game.app.act.routine.cards().map(card => Int(card))
 }
 
 test "a digit lays its card, and u or Backspace takes it back" {
@@ -76,15 +80,15 @@ fn Player.highlighted(edit self) -> List<Card> {
 // Presses each digit in turn, and takes back those that were laid.
 fn Player.accepted(edit self) -> List<Card> {
   var accepted = List<Card>()
-  before = @app.act
+  before = @game.app.act
   for card in 0..=9 {
     _ = @press("{card}")
-    if @app.act.routine.cards() == before.routine.cards() + [card] {
+    if @game.app.act.routine.cards() == before.routine.cards() + [card] {
       accepted.push(card)
       _ = @press("u")
     }
 
-    expect @app.act == before
+    expect @game.app.act == before
   }
 
   accepted
@@ -92,13 +96,13 @@ fn Player.accepted(edit self) -> List<Card> {
 
 // Lays the safe card that `choice` picks, or takes one back if there's none.
 fn Player.play(edit self, choice: u8) {
-  safe = @app.act.safe_cards()
+  safe = @game.app.act.safe_cards()
   _ = @press(if safe.is_empty() { "u" } else { "{safe[choice % safe.size]}" })
 }
 
 fn Player.skip_to(edit self, billing: Billing) {
   _ = @press("pn".repeat(Int(billing)))
-  expect @app.billing == billing
+  expect @game.app.billing == billing
 }
 
 // The whole hand fits on a screen of 60 by 17.
@@ -115,9 +119,9 @@ test "the highlighted cards are just those that the game accepts" (
   player.skip_to(each(Billing.all))
   for choice in choices.first_items(40) {
     accepted = cards_of("0123456789").filter(card => {
-      var trial = copy player.app
+      var trial = copy player.game.app
       trial.lay(card)
-      trial.act.routine.beat() > player.app.act.routine.beat()
+      trial.act.routine.beat() > player.game.app.act.routine.beat()
     })
 
     for size in [(Int(columns), Int(rows)), (80, 24)] {
@@ -132,15 +136,15 @@ test "the highlighted cards are just those that the game accepts" (
 test "on every beat of a show, a card is highlighted just when its key lays it" {
   var player = Player.new(42, each((60, 17), (80, 24), (200, 60)))
   for billing in Billing.all {
-    expect player.app.billing == billing
-    for card in player.app.house.routine.cards() {
+    expect player.game.app.billing == billing
+    for card in player.game.app.house.routine.cards() {
       expect player.highlighted() == player.accepted()
       _ = player.press("h{right}")
-      expect player.highlighted() == player.app.act.safe_cards()
+      expect player.highlighted() == player.game.app.act.safe_cards()
       _ = player.press("{card}")
     }
 
-    expect player.app.act.is_full() and player.highlighted() == [] and player.accepted() == []
+    expect player.game.app.act.is_full() and player.highlighted() == [] and player.accepted() == []
     _ = player.press("pn")
   }
 }
@@ -223,9 +227,10 @@ test "typing the cards of a hint or a ready request earns a Bravo" (
   for choice in choices.first_items(20) {
     screen = player.press("h").text()
     for cards in offers(screen, ", lay ") + offers(screen, "ready: ") {
-      var trial = Player { app: player.app, session: ui.Session.new((80, 24)) }
+      var trial = Player { game: player.game, session: ui.Session.new((80, 24)) }
       expect trial.press(cards).text().count("Bravo!") > screen.count("Bravo!")
-      expect trial.app.act.routine.cards() == player.app.act.routine.cards() + cards_of(cards)
+      expect trial.game.app.act.routine.cards()
+        == player.game.app.act.routine.cards() + cards_of(cards)
     }
 
     if choice % 5 == 4 { _ = player.press("u") } else { player.play(choice) }
@@ -239,7 +244,7 @@ fn Player.dither(edit self, choices: [u8]) {
     if choice % 7 == 6 { _ = @press("u") } else { @play(choice / 3) }
   }
 
-  _ = @press("u".repeat(@app.act.routine.beat()))
+  _ = @press("u".repeat(@game.app.act.routine.beat()))
 }
 
 // What the coach would say on each beat so far, written from the first beat.
@@ -264,7 +269,8 @@ test "the coach chose every card of a hint, whatever was laid and bought before"
     _ = player.press("h")
     if choice % 3 == 0 { _ = player.press("uu") } else { player.play(choice) }
     for cards in offers(player.press("").text(), ", lay ") {
-      expect routes_advised(player.app.act).has(player.app.act.routine.cards() + cards_of(cards))
+      expect routes_advised(player.game.app.act)
+        .has(player.game.app.act.routine.cards() + cards_of(cards))
     }
   }
 }
@@ -277,7 +283,7 @@ test "after any false start, the coach leads from the first beat through every r
   var player = Player.new(seed)
   player.skip_to(billing)
   player.dither(choices)
-  for _ in player.app.act.requests {
+  for _ in player.game.app.act.requests {
     screen = player.press("h").text()
     advice = offers(screen, ", lay ") + offers(screen, "ready: ")
     if advice.first() is some(cards) { _ = player.press(cards) }
@@ -310,7 +316,7 @@ fn advised(screen: Str) -> Text? { offers(screen, ", lay ").first() }
 // Presses h and lays what she advises, once for each request. Returns whether she gave a warning.
 fn Player.follow_the_coach(edit self) -> Bool {
   var was_warned = false
-  for _ in @app.act.requests {
+  for _ in @game.app.act.requests {
     screen = @press("h").text()
     if has_warning(screen) { was_warned = true }
     if advised(screen) is some(cards) { _ = @press(cards) }
@@ -324,7 +330,7 @@ test "following the coach meets every request, where the nearest way would lose 
   var player = Player.new(u32(seed))
   _ = player.press(keys)
   expect not player.follow_the_coach()
-  expect player.press("").text().count("Bravo!") == player.app.billing.request_count
+  expect player.press("").text().count("Bravo!") == player.game.app.billing.request_count
 }
 
 test "of two ready requests, the coach names the one that keeps the rest, for nothing" {
@@ -379,9 +385,9 @@ test "with no way to any request, the coach says so and charges nothing" {
 
 // Lays some of the house routine and then random cards, until the model is quick enough.
 fn Player.stray(edit self, copied: u8, choices: [u8]) {
-  _ = @press(board.digits(@app.house.routine.cards()[..copied % 12]))
+  _ = @press(board.digits(@game.app.house.routine.cards()[..copied % 12]))
   for choice in choices {
-    if model.spare_beats(@app.act) <= 5 { return }
+    if model.spare_beats(@game.app.act) <= 5 { return }
     @play(choice)
   }
 }
@@ -395,13 +401,13 @@ test "the coach's advice keeps every request in reach, or else she says that the
   player.skip_to(each(Billing.evening, Billing.gala))
   player.stray(copied, choices)
   for choice in choices[..4] {
-    var trial = Player { app: player.app, session: ui.Session.new((80, 24)) }
+    var trial = Player { game: player.game, session: ui.Session.new((80, 24)) }
     screen = trial.press("h").text()
-    is_possible = model.can_meet_all(trial.app.act)
+    is_possible = model.can_meet_all(trial.game.app.act)
     if advised(screen) is some(cards) {
       _ = trial.press(cards)
       expect screen.contains(not_all) == not is_possible
-      expect has_warning(screen) or model.can_meet_all(trial.app.act)
+      expect has_warning(screen) or model.can_meet_all(trial.game.app.act)
     } else {
       expect not is_possible or screen.contains("Every request is met.")
     }
@@ -449,7 +455,7 @@ test "the applause tells an unmet request from no trick at all" {
   expect screen_after("384900900{to_the_end}", staircase_seed).contains("a request went unmet.")
 }
 
-fn Player.copy_the_house(edit self) { _ = @press(board.digits(@app.house.routine.cards())) }
+fn Player.copy_the_house(edit self) { _ = @press(board.digits(@game.app.house.routine.cards())) }
 
 test "a show has three acts, and ends with their points" (seed: u32) {
   var player = Player.new(seed), total = 0
@@ -457,7 +463,7 @@ test "a show has three acts, and ends with their points" (seed: u32) {
     expect player.press("").text().contains(billing.title)
     player.copy_the_house()
     expect player.press("").text().contains("The strip is full.")
-    total += Score.of(player.app.house).total()
+    total += Score.of(player.game.app.house).total()
     _ = player.press("pn")
   }
 
@@ -483,7 +489,7 @@ test "after the curtain, the house routines can be watched and another show begu
   expect player.wait(17s).text().contains("The audience is on its feet!")
   expect player.press("n\x1b").text().contains("The curtain falls on show 0")
   _ = player.press("a")
-  expect player.app == App.new(1)
+  expect player.game.app == App.new(1)
 }
 
 test "the rules fit on the screen, and the game is as it was afterward" {
@@ -576,7 +582,7 @@ test "from 60 by 17 up, the keys, the score, the hand and the advice are as on a
   for choice in choices.first_items(20) {
     keys = every_key[choice % every_key.size] + if choice % 3 == 0 { "h" } else { "" }
     expect essentials(small.press(keys).text()) == essentials(full.press(keys).text())
-    expect small.app == full.app
+    expect (small.game.app, small.game.book) == (full.game.app, full.game.book)
   }
 }
 
@@ -584,7 +590,7 @@ test "the keys work on a screen with no room at all" {
   var player = Player.new(12, each((0, 0), (1, 1), (80, 0), (0, 24))), full = Player.new(12)
   for key in "?\r95hupnpnpn2\x1ba".chars {
     (_, _) = (player.press("{key}"), full.press("{key}"))
-    expect player.app == full.app
+    expect (player.game.app, player.game.book) == (full.game.app, full.game.book)
   }
 }
 
@@ -597,4 +603,16 @@ test "on every step of a replay, the strip's end mark is whole or absent" {
   }
 
   expect player.press("").text().contains("The audience is on its feet!")
+}
+
+test "at 80 by 24, the cards' top line gives the show's number" {
+  top = screen_after("pn", u32.max_value()).lines()[0]
+  expect top.starts_with("Show 4294967295  Act 2 of 3: The Evening House")
+}
+
+test "another show goes on with the next show's attempt" {
+  var player = Player.new(43)
+  left_at = player.press("53").text()
+  player.game.open_show(42)
+  expect player.press("pnpnpna").text() == left_at
 }

@@ -1,0 +1,50 @@
+// The show that's being played, and the scrapbook that keeps each change to it. This module knows
+// nothing about the screen or the disk.
+import random { Rng }
+import ./app { App }
+import ./attempt { Attempt }
+import ./book { Book, Finish }
+
+// A show that the player didn't choose gets a number that's short enough to pass on.
+const random_shows = 100_000
+
+pub type Game {
+  pub readonly app: App,
+  pub readonly book: Book,
+  pub readonly is_new_best: Bool = false,  // of the attempt that was finished last
+  rng: Rng,
+}
+
+// With no `show`, it goes on with the attempt that was changed last, or else deals a new show.
+pub fn Game.start(take book: Book, show: u32?, take rng: Rng) -> Game {
+  var luck = rng
+  chosen = show else book.last_unfinished() else new_show(book, edit luck)
+  var app = going_on(book, chosen)
+  if book.unfinished(chosen) is none { app.open_rules() }
+  Game { app, book, rng: luck }
+}
+
+fn new_show(book: Book, edit rng: Rng) -> u32 { book.unplayed(u32(rng.below(random_shows))) }
+
+// The show's unfinished attempt, or else a fresh one.
+fn going_on(book: Book, show: u32) -> App { resumed(show, book.unfinished(show) else Attempt {}) }
+
+fn resumed(show: u32, attempt: Attempt) -> App {
+  App.resume(show, attempt) else panic("the book has an attempt that can't be played")
+}
+
+pub fn Game.open_show(edit self, show: u32) { @app = going_on(@book, show) }
+
+// Every move goes through here, so the book can't miss a change.
+pub fn Game.play(edit self, move: fn(edit App)) {
+  before = @app.attempt()
+  move(edit @app)
+  attempt = @app.attempt()
+  if attempt == before { return }
+
+  if attempt.is_finished() {
+    @is_new_best = @book.keep_finished(@app.seed, Finish { attempt, total: @app.total() })
+  } else {
+    @book.keep_unfinished(@app.seed, attempt)
+  }
+}
