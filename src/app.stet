@@ -16,7 +16,10 @@ pub const hint_price = 5
 // The answer to the player's last key, when it changed nothing.
 pub type Notice = refused(Card, Refusal) | no_way | ready(Advice) | nothing_to_hint
 
-pub type Scene = rules | cards | performance(Replay) | curtain | house_performance(Billing, Replay)
+// Whose routine is replayed after the curtain.
+pub type Side = house | player
+
+pub type Scene = rules | cards | performance(Replay) | curtain | encore(Side, Billing, Replay)
 
 // An act that's over.
 pub data Outcome { billing: Billing, act: Act, house: Act, hints_bought: Size }
@@ -185,7 +188,7 @@ pub fn App.perform(edit self) {
 // Applies `control` to the replay that's on the screen, if there is one.
 pub fn App.control_replay(edit self, control: fn(edit Replay)) {
   match edit @scene {
-    :performance(playing) | :house_performance(_, playing) => control(edit playing)
+    :performance(playing) | :encore(_, _, playing) => control(edit playing)
     :rules | :cards | :curtain => {}
   }
 }
@@ -211,7 +214,13 @@ fn App.end_act(edit self, hints_bought: Size) {
 }
 
 // A house routine gives away its act's answer, so it can't be seen until the show is over.
-pub fn App.watch_house(edit self, billing: Billing) {
+pub fn App.watch(edit self, side: Side, billing: Billing) {
   if @scene is not :curtain { return }
-  @scene = :house_performance(billing, Replay.of(@outcomes[Int(billing)].house))
+  outcome = @outcomes[Int(billing)]
+  act = match side {
+    :house => outcome.house
+    :player => outcome.act
+  }
+
+  @scene = :encore(side, billing, Replay.of(act))
 }

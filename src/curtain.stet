@@ -5,16 +5,21 @@ import ./board
 import ./look
 import ./score { Score }
 
-pub fn show(outcomes: [Outcome]) {
-  ui.column(height: :fill, gap: 1, padding: (2, 1), () => {
+// `standing` says how the total compares with the player's best.
+pub fn show(outcomes: [Outcome], standing: Str) {
+  ui.label("")
+  ui.column(height: :fill, gap: 1, padding: (2, 0), () => {
     for at, outcome in outcomes { ui.column(() => act_summary(at + 1, outcome)) }
 
     points = outcomes.sum(outcome => outcome.points())
     house = outcomes.sum(outcome => Score.of(outcome.house).total())
-    ui.label(
-      "You scored {points}, and the house {house}. {verdict(points, house)}",
-      style: look.strong,
-    )
+    ui.column(height: :fixed(2), () => {
+      ui.label(
+        "You scored {points}, and the house {house}. {verdict(points, house)}",
+        style: look.strong,
+      )
+      ui.label(standing)
+    })
   })
 }
 

@@ -32,8 +32,7 @@ pub fn show(edit game: Game) {
       }
       :performance(playing) => game.play((edit app) => performance(edit app, playing))
       :curtain => curtain_call(edit game)
-      :house_performance(_, playing) =>
-        game.play((edit app) => house_performance(edit app, playing))
+      :encore(_, _, playing) => game.play((edit app) => encore(edit app, playing))
     }
   })
 
@@ -67,7 +66,11 @@ fn top_line(app: App, columns: Size, rows: Size) {
       :performance(playing) =>
         header(app.billing, app.house, "Score {app.points_for(playing.so_far())}")
       :curtain => ui.label("The curtain falls on show {app.seed}", style: look.strong)
-      :house_performance(billing, playing) => header(billing, playing.so_far(), "The house routine")
+      :encore(:house, billing, playing) => header(billing, playing.so_far(), "The house routine")
+      :encore(:player, billing, playing) => {
+        outcome = app.outcomes[Int(billing)]
+        header(billing, outcome.house, "Score {outcome.points_for(playing.so_far())}")
+      }
     }
   })
 }
@@ -119,7 +122,7 @@ fn performance(edit app: App, playing: Replay) {
   if ui.is_pressed(:char('n')) { app.take_bow() }
 }
 
-fn house_performance(edit app: App, playing: Replay) {
+fn encore(edit app: App, playing: Replay) {
   theater.show(playing)
   key_line("{theater.key_help(playing)}  Esc back")
   replay_keys(edit app)
@@ -131,10 +134,13 @@ fn replay_keys(edit app: App) {
 }
 
 fn curtain_call(edit game: Game) {
-  curtain.show(game.app.outcomes)
-  key_line("1-{Billing.all.size} watch the house routine  a another show")
+  best = game.book.best(game.app.seed) else panic("a show that's over has a best")
+  standing = if game.is_new_best { "A new best!" } else { "Your best of {best.total} stands." }
+  curtain.show(game.app.outcomes, standing)
+  key_line("1-3 watch the house routine  4-6 watch yours  a another show")
   for billing in Billing.all {
-    if is_digit_pressed(Int(billing) + 1) { game.play((edit app) => app.watch_house(billing)) }
+    if is_digit_pressed(Int(billing) + 1) { game.play((edit app) => app.watch(:house, billing)) }
+    if is_digit_pressed(Int(billing) + 4) { game.play((edit app) => app.watch(:player, billing)) }
   }
 
   if ui.is_pressed(:char('a')) { game.open_show(game.app.seed +% 1) }

@@ -544,8 +544,8 @@ test "asking for 80 by 24 hides neither the score, the hand nor the hint" {
   expect screen.lines().any(line => line.trim_end().ends_with("lay {cards}."))
 }
 
-// The rules, the cards, a replay, the curtain and a house routine.
-const to_each_scene: List<Text> = ["?", "", "pnpn5p", "pnpnpn", "pnpnpn2"]
+// The rules, the cards, a replay, the curtain, and each side's routine after it.
+const to_each_scene: List<Text> = ["?", "", "pnpn5p", "pnpnpn", "pnpnpn2", "pnpnpn5"]
 
 test "every scene asks for 80 by 24 on just the screens that are smaller" {
   var player = Player.new(12)
@@ -615,4 +615,41 @@ test "another show goes on with the next show's attempt" {
   left_at = player.press("53").text()
   player.game.open_show(42)
   expect player.press("pnpnpna").text() == left_at
+}
+
+test "the curtain says whether the total is a new best, or gives the best that stands" {
+  var player = Player.new(42)
+  for (keys, total, standing) in [
+    ("34630630", 43, "A new best"),
+    ("h34630630", 38, "Your best of 43 stands."),
+    ("346306307", 43, "Your best of 43 stands."),
+    ("346306306", 49, "A new best"),
+  ] {
+    player.game.open_show(42)
+    screen = player.press("{keys}pnpnpn").text()
+    expect screen.contains("You scored {total},") and screen.contains(standing)
+    expect screen.lower_ascii().count("best") == 1
+  }
+}
+
+test "4, 5 and 6 replay my own acts to their scores, after hints" {
+  var player = Player.new(42)
+  curtain_text = player.press("h346306306pn3581308130pn5pn").text()
+  book_before = player.game.book
+  for at, (cards, points) in [("346306306", 44), ("3581308130", 49), ("5", 0)] {
+    top = player.press("{at + 4}{right.repeat(30)}").text().lines()[0].trim_end()
+    expect top.starts_with("Act {at + 1} of 3") and top.ends_with("Score {points}")
+    expect player.game.app.scene is :encore(_, _, playing)
+      and playing.act.routine.cards() == cards_of(cards)
+    expect player.press("n\x1b").text() == curtain_text
+  }
+
+  expect player.game.book == book_before
+}
+
+test "at 60 by 17, the curtain shows each act's points, the total and the best" {
+  var player = Player.new(42, (60, 17))
+  screen = player.press("pnpnpn").text()
+  expect screen.count("You      0") == 3
+  expect screen.contains("You scored 0,") and screen.contains("A new best")
 }
