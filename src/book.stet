@@ -1,4 +1,5 @@
 // The scrapbook, which has a page for each show that the player has changed.
+import bytes { Bytes }
 import ./attempt { Attempt }
 
 // A finished attempt, and its total after hints.
@@ -9,6 +10,8 @@ pub data Page { best: Finish? = none, unfinished: Attempt? = none }
 // The pages are in the order that they were last changed, with the latest at the end.
 pub type Book { pub readonly pages: Map<u32, Page> = Map() }
   claim every method { loses_no_best(old self, self) }
+
+pub Book is Bytes { is_saved = true }
 
 // A show's best never goes down.
 spec fn loses_no_best(before: Book, after: Book) -> Bool {

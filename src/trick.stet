@@ -11,6 +11,14 @@ pub Trick is Shown {
   fn text(self) -> Text { @cards.map(card => "{card}").join("") }
 }
 
+pub Trick is StandIn {
+  fn stand_in(self) -> List<Card> { copy @cards }
+
+  fn from_stand_in(take cards: List<Card>) -> Trick? {
+    if cards.is_empty() { none } else { Trick.of(cards) }
+  }
+}
+
 pub spec fn turned(pattern: [Int], start: Int) -> [Int] {
   if 0 <= start <= pattern.size { pattern[start..] + pattern[..start] } else { pattern }
 }

@@ -1,0 +1,89 @@
+import codec
+import random
+import ./attempt { Attempt, Bow }
+import ./book { Finish }
+import ./game { Game }
+import ./helpers { bow, cards_of, make_move }
+
+// It has a best with a hint, and an unfinished attempt whose hint has a warning.
+fn sample() -> Book {
+  var game = Game.start(Book.new(), 42, random.new(0))
+  for (show, keys) in [(42, "h34630630nnn"), (6, "n5840037037017h4")] {
+    game.open_show(u32(show))
+    for key in keys.bytes {
+      game.play((edit app) => match key {
+        'h' => app.ask_for_hint()
+        'n' => bow(edit app)
+        else => app.lay(key - '0')
+      })
+    }
+  }
+
+  game.book
+}
+
+test "any book that was played reads back, in its order" (choices: List<u8>) {
+  var game = Game.start(sample(), 6, random.new(0))
+  for choice in choices.first_items(60) {
+    if choice % 11 == 10 { game.open_show(u32(choice % 3)) }
+    game.play((edit app) => make_move(edit app, choice))
+  }
+
+  read_back = decode(encode(game.book))
+  expect read_back == game.book and read_back.shows() == game.book.shows()
+}
+
+test "a book is damaged if it's cut anywhere, is added to, or has any byte changed" {
+  whole = encode(sample())
+  expect decode(whole + [0]) fails :damaged
+  for at in 0..whole.size {
+    expect decode(whole[..at]) fails :damaged
+    for flipped in 1..=255 {
+      var changed = copy whole
+      changed[at] = changed[at] ^ u8(flipped)
+      expect decode(changed) fails :damaged
+    }
+  }
+}
+
+test "a book with a true checksum is refused if its cards couldn't have been laid" {
+  var book = sample()
+  book.keep_unfinished(42, Attempt { cards: [4] })
+  expect decode(encode(book)) fails :unplayable(42)
+}
+
+fn finished(matinee: Str) -> Attempt {
+  Attempt {
+    bows: [matinee, "", ""].map(digits => Bow { cards: cards_of(digits), hints_bought: 0 }),
+  }
+}
+
+test "a best has to be finished, playable and worth its total" {
+  (attempt, total, is_sound) = each(
+    (finished("34630630"), 43, true),
+    (finished("34630630"), 44, false),
+    (finished("44630630"), 43, false),
+    (Attempt {}, 0, false),
+  )
+  var book = Book.new()
+  _ = book.keep_finished(42, Finish { attempt, total })
+  if is_sound {
+    expect decode(encode(book)) == book
+  } else {
+    expect decode(encode(book)) fails :unplayable(42)
+  }
+}
+
+test "a page can't be blank, or have a finished attempt to go on with" {
+  expect not is_playable(42, Page {})
+  expect not is_playable(42, Page { unfinished: finished("") })
+}
+
+// A change to the format, the deals or the scoring would shut players out of their books.
+test "a book that the first release wrote still opens" {
+  hex = "666f6f742d6a7567676c6572207363726170626f6f6b0a812f3e64182a82381404ef828d642d9683"
+    + "374c767cb5e1a302dc65b5e1014803040603000603000040004060401826e00682381404efe08337"
+    + "4c767cb5e1a102dc65b5e10040a103ce6b048d69d0c0defb821837b5e14407040001581805080400"
+    + "00030700030700010704000007040001070400010d4e05080400000307000307000107043810b075"
+  expect decode(codec.from_hex(hex) else panic("it's hex")) == sample()
+}
