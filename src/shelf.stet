@@ -1,0 +1,64 @@
+// Keeps the book in its folder, and keeps other games out of it.
+import io
+import ./book { Book }
+import ./book_file
+
+// A game that has just been killed may hold its lock until the disk has finished a write.
+const wait_for_lock = 250ms
+
+pub type Conflict = in_use | changed_outside
+
+// The lock is on the folder, since every save puts a new file in it.
+type Hold { lock: io.Lock, folder: io.Stat }
+
+// Only `open` makes one, so nothing is saved to a book that was refused.
+pub type Opened {
+  hold: Hold,
+  // The file before the last save, and what that save wrote. If it failed, the file may be either.
+  found: List<u8>?,
+  written: List<u8>? = none,
+}
+
+// It's a port because the view, which saves, runs in a task of its own.
+pub shared port Shelf = Opened { holds, keep_hold, begin_save }
+
+// Returns an empty book if the folder has none.
+pub fn open(folder: Path) -> (Opened, Book) {
+  hold = take_hold(folder, wait_for_lock)
+  found = read_file(folder)
+  book = if found is some(contents) { book_file.decode(contents) } else { Book.new() }
+  (Opened { hold, found }, book)
+}
+
+// Replaces the whole file at once, so a crash leaves the old book or the new one.
+pub fn save(folder: Path, book: Book) {
+  is_held = io.stat(folder) is some(now) and Shelf.holds(now)
+  if not is_held { Shelf.keep_hold(take_hold(folder, 0s)) }
+
+  contents = book_file.encode(book)
+  if not Shelf.begin_save(read_file(folder), contents) { fail Conflict.changed_outside }
+  io.save(file_in(folder), contents)
+}
+
+fn Opened.holds(self, folder: io.Stat) -> Bool { folder.is_same_file(@hold.folder) }
+
+fn Opened.keep_hold(edit self, take hold: Hold) { @hold = hold }
+
+// Returns false if the file that was found isn't one that this game read or wrote.
+fn Opened.begin_save(edit self, take found: List<u8>?, take contents: List<u8>) -> Bool {
+  if found is not none and found != @found and found != @written { return false }
+  (@found, @written) = (found, contents)
+  true
+}
+
+fn take_hold(path: Path, wait: Duration) -> Hold {
+  folder = io.Folder.open_or_create(path)
+  lock = folder.lock(wait) catch io.Error { reason: :busy, .. } { fail Conflict.in_use }
+  Hold { lock, folder: folder.stat() else fail io.error(path, :missing) }
+}
+
+fn file_in(folder: Path) -> Path { "{folder}/scrapbook" }
+
+fn read_file(folder: Path) -> List<u8>? {
+  io.read(file_in(folder)) catch io.Error { reason: :missing, .. } { return none }
+}
