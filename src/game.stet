@@ -8,10 +8,14 @@ import ./book { Book, Finish }
 // A show that the player didn't choose gets a number that's short enough to pass on.
 const random_shows = 100_000
 
+// A change is `due` only from its key until the end of that pass of the view.
+pub type Saving = saved | due | failed
+
 pub type Game {
   pub readonly app: App,
   pub readonly book: Book,
   pub readonly is_new_best: Bool = false,  // of the attempt that was finished last
+  pub readonly saving: Saving = :saved,
   rng: Rng,
 }
 
@@ -42,9 +46,14 @@ pub fn Game.play(edit self, move: fn(edit App)) {
   attempt = @app.attempt()
   if attempt == before { return }
 
+  @saving = :due
   if attempt.is_finished() {
     @is_new_best = @book.keep_finished(@app.seed, Finish { attempt, total: @app.total() })
   } else {
     @book.keep_unfinished(@app.seed, attempt)
   }
+}
+
+pub fn Game.note_save(edit self, has_worked: Bool) {
+  @saving = if has_worked { :saved } else { :failed }
 }

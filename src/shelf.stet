@@ -6,7 +6,10 @@ import ./book_file
 // A game that has just been killed may hold its lock until the disk has finished a write.
 const wait_for_lock = 250ms
 
-pub type Conflict = in_use | changed_outside
+pub table Conflict | text: Str {
+  in_use           | "is in use by another game"
+  changed_outside  | "was changed from outside the game"
+}
 
 // The lock is on the folder, since every save puts a new file in it.
 type Hold { lock: io.Lock, folder: io.Stat }

@@ -23,7 +23,7 @@ import ./theater
 // `if ui.is_pressed(…)` or `if ui.every(…)`.
 pub fn show(edit game: Game) {
   ui.with_size((columns, rows) => {
-    top_line(game.app, columns, rows)
+    top_line(game, columns, rows)
     match copy game.app.scene {
       :rules => game.play((edit app) => rules_page(edit app))
       :cards => {
@@ -46,15 +46,19 @@ const full_rows = 24
 // The card table with no arcs, counting its header and its line of keys.
 const least_rows = board.height + strip.height + stage.height + 2
 
-// The request for a larger screen shares the title's row, so that it hides nothing below.
-fn top_line(app: App, columns: Size, rows: Size) {
-  enlarge = "Enlarge to {full_columns}x{full_rows}"
+const enlarge = "Enlarge to {full_columns}x{full_rows}"
+const not_saved = "Not saved"
+
+// The warnings share the title's row, so that they hide nothing below.
+fn top_line(game: Game, columns: Size, rows: Size) {
   if columns < hand.width or rows < least_rows {
-    ui.label("{enlarge} to see everything.", style: look.warning)
+    warnings_alone(game, columns)
     return
   }
 
+  app = game.app
   ui.row(gap: 2, () => {
+    if game.saving is :failed { ui.label(not_saved, style: look.warning) }
     is_small = columns < full_columns or rows < full_rows
     if is_small { ui.label("{enlarge}.", style: look.warning) }
     match app.scene {
@@ -65,7 +69,7 @@ fn top_line(app: App, columns: Size, rows: Size) {
       }
       :performance(playing) =>
         header(app.billing, app.house, "Score {app.points_for(playing.so_far())}")
-      :curtain => ui.label("The curtain falls on show {app.seed}", style: look.strong)
+      :curtain => ui.label("The curtain falls on show {app.seed}", style: look.strong, width: :fill)
       :encore(:house, billing, playing) => header(billing, playing.so_far(), "The house routine")
       :encore(:player, billing, playing) => {
         outcome = app.outcomes[Int(billing)]
@@ -73,6 +77,18 @@ fn top_line(app: App, columns: Size, rows: Size) {
       }
     }
   })
+}
+
+fn warnings_alone(game: Game, columns: Size) {
+  request = "{enlarge} to see everything."
+  if game.saving is not :failed {
+    ui.label(request, style: look.warning)
+  } else if columns > "{not_saved}. {enlarge}".size {
+    ui.label("{not_saved}. {request}", style: look.warning)
+  } else {
+    ui.label(not_saved, style: look.warning)
+    ui.label(request, style: look.warning)
+  }
 }
 
 fn rules_page(edit app: App) {

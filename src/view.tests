@@ -653,3 +653,26 @@ test "at 60 by 17, the curtain shows each act's points, the total and the best" 
   expect screen.count("You      0") == 3
   expect screen.contains("You scored 0,") and screen.contains("A new best")
 }
+
+test "after a failed save, every scene says so on any screen, and still asks for room" {
+  var player = Player.new(u32.max_value())
+  expect not player.press(each(to_each_scene)).text().contains("Not saved")
+  player.game.note_save(has_worked: false)
+  for columns in [17, 27, 28, 59, 60, 79, 80, 200] {
+    for rows in 1..=25 {
+      player.session.resize((columns, rows))
+      screen = player.press("").text()
+      expect screen.starts_with("Not saved")
+      if columns < 28 and rows == 1 { continue }  // There's no room for both.
+      expect asks_for_room(screen) == (columns < 80 or rows < 24)
+      expect asks_for_room(screen) or not screen.contains("…")
+    }
+  }
+}
+
+test "the warning that it isn't saved hides neither the score, the hand nor the hint" {
+  var player = Player.new(6, each((80, 24), (60, 17)))
+  shown = essentials(player.press("pn5840037037017h").text())
+  player.game.note_save(has_worked: false)
+  expect essentials(player.press("").text()) == shown
+}

@@ -28,7 +28,7 @@ fn wait_for(terminal: net.Conn, edit screen: tui.Pane, text: Str) {
 }
 
 fn play(show: Int, steps: [(Text, Text)]) {
-  program = settings.program("PROGRAM") else panic("PROGRAM isn't set")
+  program = settings.text("PROGRAM") else panic("PROGRAM isn't set")
   options = exec.Start {
     input: :terminal,
     output: :terminal,
@@ -37,7 +37,8 @@ fn play(show: Int, steps: [(Text, Text)]) {
     input_permit: exec.any_input(),
   }
 
-  :started(child) = exec.start("{program} {show}", options) else panic("it didn't start")
+  command = exec.any_program(program, ["{show}", "--book", "book"])
+  :started(child) = exec.start(command, options) else panic("it didn't start")
   terminal = Exec.stream(child, :input) else panic("it has no terminal")
   var screen = tui.Pane.new(80, 24, 0)
   wait_for(terminal, edit screen, "The Foot Juggler's Cards")

@@ -1,0 +1,174 @@
+// These tests run the real main many times over, on one simulated machine.
+import io
+import unix
+import extra/tui
+import server/scenarios {
+  HostProcess, becomes_true, main_host, read_file_bytes, set_disk_fault, start_command, write_file,
+}
+import ./attempt { Attempt }
+import ./book { Book }
+import ./book_file
+import ./main
+
+const book_path = "shows/scrapbook"
+
+fn on_a_machine(story: fn()) { scenarios.run(main.main, autostart: false, story) }
+
+fn screen_of(process: HostProcess) -> Text {
+  var pane = tui.Pane.new(80, 24, 0)
+  _ = pane.push(process.terminal_output().bytes)
+  pane.frame(0).text()
+}
+
+fn launch(show: Str = "", book: Str = "shows") -> HostProcess {
+  process = start_command("{show} --book {book}", has_terminal: true)
+  scenarios.wait(1s)
+  process
+}
+
+// Types the keys, and returns the screen once it has settled.
+fn press(process: HostProcess, keys: Str) -> Text {
+  process.type_text(keys)
+  scenarios.wait(200ms)
+  screen_of(process)
+}
+
+fn quit(process: HostProcess) {
+  process.type_text("q")
+  expect process.wait_for_exit(1s) == 0
+}
+
+fn play_and_quit(show: Str, keys: Str) -> Text {
+  process = launch(show)
+  screen = press(process, keys)
+  quit(process)
+  screen
+}
+
+fn has_all(screen: Str, texts: [Str]) -> Bool { texts.all(text => screen.contains(text)) }
+
+// The cards on the strip, which has a row for each foot.
+fn strip_of(screen: Str) -> Text {
+  [left, right] = ["left ", "right "].map(foot => {
+    row = screen.lines().first_where(line => line.starts_with(foot)) else panic("it has no strip")
+    row.bytes.filter(byte => byte.is_digit())
+  }) else panic("she has two feet")
+
+  List
+    .filled_by(left.size + right.size, at => if at % 2 == 0 { left[at / 2] } else { right[at / 2] })
+    .utf8_lossy()
+}
+
+test "with no number, the game goes on where I left it" with scenarios {
+  on_a_machine(() => {
+    left_at = play_and_quit("42", "\r34630630pn358")
+    process = launch()
+    screen = screen_of(process)
+    expect screen == left_at and strip_of(screen) == "358"
+    expect has_all(screen, ["Show 42", "Act 2 of 3", "Score 0", "8130 Steeple", "ready: 1308130"])
+    emptied = press(process, "uuu")
+    expect strip_of(emptied) == "" and press(process, "u") == emptied
+    expect press(process, "pnpn").contains("You     43   34630630")
+  })
+}
+
+test "a hint outlasts a kill, and is never paid for twice" with scenarios {
+  on_a_machine(() => {
+    first = launch("12")
+    _ = press(first, "\r95h9")
+    first.signal(:kill)
+    second = launch("12")
+    expect has_all(screen_of(second), ["Score -5", "lay 0002061360360."])
+    expect strip_of(press(second, "uuu")) == ""
+    quit(second)
+    expect has_all(play_and_quit("", "95h"), ["Score -5", "lay 90002061360360."])
+  })
+}
+
+test "a hint comes back with its warning" with scenarios {
+  on_a_machine(() => {
+    _ = play_and_quit("6", "\rpn5840037037017h4")
+    expect has_all(play_and_quit("", ""), ["Score 15", "lay 0074017401.", "can't all be met from"])
+  })
+}
+
+// The game exits with 1 and says why, without taking the screen or changing the book.
+fn expect_refused(reason: Str) {
+  before = (read_file_bytes(book_path), names_in_folder())
+  process = launch(each("", "42"))
+  expect process.exit_code() == 1 and not process.terminal_output().contains("\x1b")
+  expect process.stderr().contains("the scrapbook in shows {reason}")
+  expect (read_file_bytes(book_path), names_in_folder()) == before
+}
+
+fn names_in_folder() -> List<Text> { main_host().run_function(() => io.list_names("shows")) }
+
+test "a book that's cut short, or has a byte changed, is refused" with scenarios {
+  on_a_machine(() => {
+    _ = play_and_quit("42", "\r34630630pnpnpn")
+    expect names_in_folder() == ["scrapbook"]
+    whole = read_file_bytes(book_path) else panic("it wasn't saved")
+    var changed = copy whole
+    changed[(whole.find_bytes([3, 4, 6, 3, 0, 6, 3, 0]) else panic("it has the cards")) + 1] = 6
+    write_file(book_path, each(copy whole[..whole.size / 2], changed, List<u8>()))
+    expect_refused("is damaged")
+  })
+}
+
+test "a book with cards that couldn't have been laid is refused" with scenarios {
+  on_a_machine(() => {
+    var book = Book.new()
+    book.keep_unfinished(7, Attempt { cards: [4] })
+    write_file(book_path, book_file.encode(book))
+    expect_refused("has cards or a score that can't be right, in show 7")
+  })
+}
+
+test "a book that can't be read is refused" with scenarios {
+  on_a_machine(() => {
+    write_file("{book_path}/note", "")
+    expect_refused("can't be read")
+  })
+}
+
+test "a second game on a book is refused, and the first plays on" with scenarios {
+  on_a_machine(() => {
+    first = launch("42")
+    _ = press(first, "\r346")
+    expect_refused("is in use")
+    expect strip_of(press(first, "3")) == "3463"
+    expect strip_of(press(launch("42", "others"), "\r7")) == "7"
+    quit(first)
+    expect strip_of(play_and_quit("", "")) == "3463"
+  })
+}
+
+test "play goes on when saving fails, and a later save has all of it" with scenarios {
+  on_a_machine(() => {
+    process = launch("42")
+    _ = press(process, "\r346")
+    set_disk_fault(each(scenarios.DiskFault.full, :error))
+    screen = press(process, "30")
+    expect strip_of(screen) == "34630" and screen.contains("Not saved")
+    for keys in ["p", "\x1b"] { expect press(process, keys).contains("Not saved") }
+    set_disk_fault(:ok)
+    expect not press(process, "6").contains("Not saved")
+    process.signal(each(unix.SignalKind.kill, :term))
+    expect strip_of(play_and_quit("", "")) == "346306"
+  })
+}
+
+test "after a failed save, the game tries once more as it ends" with scenarios {
+  on_a_machine(() => {
+    process = launch("42")
+    _ = press(process, "\r34")
+    set_disk_fault(:full)
+    _ = press(process, "6")
+    has_room = each(true, false)
+    if has_room { set_disk_fault(:ok) }
+    quit(process)
+    expect process.stderr().contains("the scrapbook in shows wasn't saved") == not has_room
+    set_disk_fault(:ok)
+    expect strip_of(play_and_quit("", "")) == if has_room { "346" } else { "34" }
+  })
+}
