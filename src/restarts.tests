@@ -3,7 +3,8 @@ import io
 import unix
 import extra/tui
 import server/scenarios {
-  HostProcess, becomes_true, main_host, read_file_bytes, set_disk_fault, start_command, write_file,
+  HostProcess, becomes_true, main_host, power_loss, read_file_bytes, set_disk_fault, start_command,
+  write_file,
 }
 import ./attempt { Attempt }
 import ./book { Book }
@@ -170,5 +171,76 @@ test "after a failed save, the game tries once more as it ends" with scenarios {
     expect process.stderr().contains("the scrapbook in shows wasn't saved") == not has_room
     set_disk_fault(:ok)
     expect strip_of(play_and_quit("", "")) == if has_room { "346" } else { "34" }
+  })
+}
+
+fn book_on_disk() -> Book {
+  book_file.decode(read_file_bytes(book_path) else panic("the book is gone"))
+}
+
+test "whatever fails, the game comes back with every card that I saw saved" with scenarios {
+  on_a_machine(() => {
+    _ = play_and_quit("42", "\r34630630pnpnpn")
+    process = launch("42")
+    _ = press(process, "\r3")
+    var seen = "3"
+    simulate(
+      () => for card in ["4", "6", "3"] {
+        screen = press(process, card)
+        if not screen.contains("Not saved") and screen.contains("Show 42") {
+          seen = strip_of(screen)
+        }
+      }
+    )
+
+    process.signal(:kill)
+    power_loss()
+    laid = strip_of(play_and_quit("", ""))
+    expect laid.starts_with(seen) and "3463".starts_with(laid)
+    expect book_on_disk().best(42)?.total == 43
+  })
+}
+
+test "whatever fails at the curtain, the book has the attempt or its new best" with scenarios {
+  on_a_machine(() => {
+    _ = play_and_quit("42", "\r34630630pnpnpn")
+    process = launch("42")
+    _ = press(process, "\r346306306pnpnp")
+    screen = simulate(() => press(process, "n"))
+    process.signal(:kill)
+    power_loss()
+    book = book_on_disk()
+    is_finished = book.unfinished(42) is none
+    expect book.best(42)?.total == if is_finished { 49 } else { 43 }
+    expect is_finished or screen.contains("Not saved") or not screen.contains("A new best")
+    expect play_and_quit("42", "\rpnpnpn").contains("best")
+  })
+}
+
+test "on a slow disk, a card isn't shown until it has been saved" with scenarios {
+  on_a_machine(() => {
+    process = launch("42")
+    _ = press(process, "\r3")
+    set_disk_fault(:slow(1s))
+    process.type_text("4")
+    scenarios.wait(each(500ms, 1500ms))
+    expect strip_of(screen_of(process)) == "3"
+    process.signal(each(unix.SignalKind.kill, :term))
+    expect process.wait_for_exit(10s) is not none
+    set_disk_fault(:ok)
+    expect ["3", "34"].has(strip_of(play_and_quit("", "")))
+  })
+}
+
+test "of several games that start at once on a new book, just one plays" with scenarios {
+  on_a_machine(() => {
+    games = simulate(only: [], () => {
+      started = List.filled_by(3, show => start_command("{show} --book shows", has_terminal: true))
+      scenarios.wait(30s)
+      started
+    })
+
+    expect games.count(process => process.exit_code() is none) == 1
+    expect games.count(process => process.stderr().contains("is in use")) == 2
   })
 }
