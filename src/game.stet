@@ -11,11 +11,15 @@ const random_shows = 100_000
 // A change is `due` only from its key until the end of that pass of the view.
 pub type Saving = saved | due | failed
 
+// The player is at the list, or else at the curtain of the chosen show's `best`.
+pub data Browsing { chosen: Size = 0, best: App? = none }
+
 pub type Game {
   pub readonly app: App,
   pub readonly book: Book,
   pub readonly is_new_best: Bool = false,  // of the attempt that was finished last
   pub readonly saving: Saving = :saved,
+  pub readonly browsing: Browsing? = none,
   rng: Rng,
 }
 
@@ -33,14 +37,46 @@ fn new_show(book: Book, edit rng: Rng) -> u32 { book.unplayed(u32(rng.below(rand
 // The show's unfinished attempt, or else a fresh one.
 fn going_on(book: Book, show: u32) -> App { resumed(show, book.unfinished(show) else Attempt {}) }
 
-fn resumed(show: u32, attempt: Attempt) -> App {
+pub fn resumed(show: u32, attempt: Attempt) -> App {
   App.resume(show, attempt) else panic("the book has an attempt that can't be played")
 }
 
-pub fn Game.open_show(edit self, show: u32) { @app = going_on(@book, show) }
+pub fn Game.open_show(edit self, show: u32) { (@app, @browsing) = (going_on(@book, show), none) }
 
-// Every move goes through here, so the book can't miss a change.
+pub fn Game.open_new_show(edit self) { @open_show(new_show(@book, edit @rng)) }
+
+pub fn Game.open_list(edit self) {
+  if edit @browsing is some(open) { open.best = none } else { @browsing = Browsing {} }
+}
+
+pub fn Game.close_list(edit self) { @browsing = none }
+
+pub fn Game.choose(edit self, at: Size) {
+  if edit @browsing is some(open) { open.chosen = at }
+}
+
+// It's none if the book is empty.
+pub fn Game.chosen_show(self) -> u32? { @book.shows().get((try @browsing).chosen) }
+
+pub fn Game.open_chosen_best(edit self) {
+  show = @chosen_show() else return
+  best = @book.best(show) else return
+  if edit @browsing is some(open) { open.best = resumed(show, best.attempt) }
+}
+
+// The show that's on the screen, or none at the list.
+pub fn Game.on_screen(self) -> App? {
+  if @browsing is some(open) { open.best } else { @app }
+}
+
+// Makes a move in the show that's on the screen. Every move goes through here, so the book can't
+// miss a change.
 pub fn Game.play(edit self, move: fn(edit App)) {
+  if edit @browsing is some(open) {
+    if edit open.best is some(best) { move(edit best) }
+    return
+  }
+
   before = @app.attempt()
   move(edit @app)
   attempt = @app.attempt()

@@ -9,7 +9,7 @@ const card_width = 6
 pub const width = card_width * (highest_card + 1)
 pub const height = 4
 
-// The faces of the safe cards are the only thing in the game that's drawn in reverse video.
+// The faces of the safe cards are the only thing in a show that's drawn in reverse video.
 pub fn draw(edit frame: Frame, act: Act, picked: Card?) {
   safe = act.safe_cards()
   lit = Style {

@@ -151,7 +151,7 @@ test "play goes on when saving fails, and a later save has all of it" with scena
     set_disk_fault(each(scenarios.DiskFault.full, :error))
     screen = press(process, "30")
     expect strip_of(screen) == "34630" and screen.contains("Not saved")
-    for keys in ["p", "\x1b"] { expect press(process, keys).contains("Not saved") }
+    for keys in ["p", "\x1b", "b", "\x1b"] { expect press(process, keys).contains("Not saved") }
     set_disk_fault(:ok)
     expect not press(process, "6").contains("Not saved")
     process.signal(each(unix.SignalKind.kill, :term))
@@ -242,5 +242,41 @@ test "of several games that start at once on a new book, just one plays" with sc
 
     expect games.count(process => process.exit_code() is none) == 1
     expect games.count(process => process.stderr().contains("is in use")) == 2
+  })
+}
+
+test "the list has each show that I've changed, the latest first" with scenarios {
+  on_a_machine(() => {
+    _ = play_and_quit("42", "\r34630630pnpnpna53")
+    _ = play_and_quit("42", "\r3")
+    rows = play_and_quit("7", "\rb").lines().map(line => line.words().list().join(" "))
+    expect rows[2..5] == [
+      "> 42 43 against 366, 1 of 6 requests unfinished: act 1, 1 card",
+      "43 no best unfinished: act 1, 2 cards",
+      "",
+    ]
+
+    process = launch()
+    expect screen_of(process).starts_with("Show 42 ") and strip_of(screen_of(process)) == "3"
+    screen = press(process, "b\x1b[B\r")
+    expect screen.starts_with("Show 43 ") and strip_of(screen) == "53"
+  })
+}
+
+test "my best lasts from one game to the next, until I beat it" with scenarios {
+  on_a_machine(() => {
+    expect has_all(play_and_quit("42", "\r34630630pnpnpn"), ["You scored 43,", "A new best"])
+    expect has_all(play_and_quit("42", "\rh34630630pnpnpn"), [
+      "You scored 38,", "best of 43 stands",
+    ])
+    expect has_all(play_and_quit("42", "\r346306307pnpnpn"), [
+      "You scored 43,", "best of 43 stands",
+    ])
+    expect play_and_quit("42", "\rbv").contains("You     43   34630630\n")
+    process = launch("42")
+    expect has_all(press(process, "\r346306306pnpnpn"), ["You scored 49,", "A new best"])
+    _ = press(process, "4")
+    scenarios.wait(10s)
+    expect has_all(screen_of(process), ["Score 49", "The audience is on its feet!"])
   })
 }

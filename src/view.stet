@@ -6,6 +6,7 @@ import ./app { App, hint_price }
 import ./arcs
 import ./board
 import ./coach { Way }
+import ./contents
 import ./curtain
 import ./game { Game }
 import ./hand
@@ -24,19 +25,28 @@ import ./theater
 pub fn show(edit game: Game) {
   ui.with_size((columns, rows) => {
     top_line(game, columns, rows)
-    match copy game.app.scene {
-      :rules => game.play((edit app) => rules_page(edit app))
-      :cards => {
-        card_table(game.app, columns)
-        game.play((edit app) => card_keys(edit app))
-      }
-      :performance(playing) => game.play((edit app) => performance(edit app, playing))
-      :curtain => curtain_call(edit game)
-      :encore(_, _, playing) => game.play((edit app) => encore(edit app, playing))
+    if game.on_screen() is some(app) {
+      scene(edit game, app, columns)
+    } else {
+      list_page(edit game)
     }
   })
 
   if ui.is_pressed(:char('q')) { ui.quit() }
+}
+
+fn scene(edit game: Game, shown: App, columns: Size) {
+  match shown.scene {
+    :rules => game.play((edit app) => rules_page(edit app))
+    :cards => {
+      card_table(shown, columns)
+      game.play((edit app) => card_keys(edit app))
+      if ui.is_pressed(:char('b')) { game.open_list() }
+    }
+    :performance(playing) => game.play((edit app) => performance(edit app, playing))
+    :curtain => curtain_call(edit game, shown)
+    :encore(_, _, playing) => game.play((edit app) => encore(edit app, playing))
+  }
 }
 
 // Every scene is drawn for a screen of this size.
@@ -56,11 +66,15 @@ fn top_line(game: Game, columns: Size, rows: Size) {
     return
   }
 
-  app = game.app
   ui.row(gap: 2, () => {
     if game.saving is :failed { ui.label(not_saved, style: look.warning) }
     is_small = columns < full_columns or rows < full_rows
     if is_small { ui.label("{enlarge}.", style: look.warning) }
+    app = game.on_screen() else {
+      ui.label("Your scrapbook", style: look.strong)
+      return
+    }
+
     match app.scene {
       :rules => ui.label("The Foot Juggler's Cards", style: look.strong)
       :cards => {
@@ -127,7 +141,7 @@ fn card_table(app: App, columns: Size) {
     }
   })
 
-  key_line("0-9 lay  ←→ pick  Enter lay it  u undo  h hint (-{hint_price})  p perform  ? rules")
+  key_line("0-9/Enter lay  ←→ pick  u undo  h hint (-{hint_price})  p perform  b book  ? rules")
 }
 
 fn performance(edit app: App, playing: Replay) {
@@ -149,17 +163,35 @@ fn replay_keys(edit app: App) {
   if ui.is_pressed(:escape) { app.go_back() }
 }
 
-fn curtain_call(edit game: Game) {
-  best = game.book.best(game.app.seed) else panic("a show that's over has a best")
-  standing = if game.is_new_best { "A new best!" } else { "Your best of {best.total} stands." }
-  curtain.show(game.app.outcomes, standing)
-  key_line("1-3 watch the house routine  4-6 watch yours  a another show")
+fn curtain_call(edit game: Game, shown: App) {
+  watching = "1-3 watch the house routine  4-6 watch yours"
+  best = (game.book.best(shown.seed) else panic("a show that's over has a best")).total
+  if game.browsing is none {
+    standing = if game.is_new_best { "A new best!" } else { "Your best of {best} stands." }
+    curtain.show(shown.outcomes, standing)
+    key_line("{watching}  a another show  b book")
+    if ui.is_pressed(:char('a')) { game.open_show(shown.seed +% 1) }
+  } else {
+    curtain.show(shown.outcomes, "This is your best.")
+    key_line("{watching}  Esc back to the list")
+    if ui.is_pressed(:escape) { game.open_list() }
+  }
+
+  if ui.is_pressed(:char('b')) { game.open_list() }
   for billing in Billing.all {
     if is_digit_pressed(Int(billing) + 1) { game.play((edit app) => app.watch(:house, billing)) }
     if is_digit_pressed(Int(billing) + 4) { game.play((edit app) => app.watch(:player, billing)) }
   }
+}
 
-  if ui.is_pressed(:char('a')) { game.open_show(game.app.seed +% 1) }
+fn list_page(edit game: Game) {
+  browsing = game.browsing else panic("the list is open")
+  game.choose(contents.show(game.book, browsing.chosen))
+  key_line("↑↓ choose  Enter play  v view its best  n new show  Esc back")
+  if game.chosen_show() is some(number) and ui.is_pressed(:enter) { game.open_show(number) }
+  if ui.is_pressed(:char('v')) { game.open_chosen_best() }
+  if ui.is_pressed(:char('n')) { game.open_new_show() }
+  if ui.is_pressed(:escape) { game.close_list() }
 }
 
 fn header(billing: Billing, house: Act, status: Str) {

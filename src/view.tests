@@ -9,6 +9,8 @@ import ./replay { tick_length }
 
 const left = "\x1b[D"
 const right = "\x1b[C"
+const up = "\x1b[A"
+const down = "\x1b[B"
 
 // This seed's matinee asks for 5340, which can be begun on the first beat.
 const market_day_seed = 0
@@ -498,8 +500,8 @@ test "the rules fit on the screen, and the game is as it was afterward" {
   expect screen_after("53?4\r") == screen_after("53")
 }
 
-const every_key = "0 1 2 3 4 5 6 7 8 9 u h p n a ?".words().map(key => copy key)
-  + [" ", "\r", "\r\r\r\r", "\x1b", left, right]
+const every_key = "0 1 2 3 4 5 6 7 8 9 u h p n a ? b v".words().map(key => copy key)
+  + [" ", "\r", "\r\r\r\r", "\x1b", left, right, up, down]
 
 test "no line is cut short on a screen of 80 by 24" (seed: u32, choices: List<u8>) {
   var player = Player.new(seed)
@@ -544,8 +546,11 @@ test "asking for 80 by 24 hides neither the score, the hand nor the hint" {
   expect screen.lines().any(line => line.trim_end().ends_with("lay {cards}."))
 }
 
-// The rules, the cards, a replay, the curtain, and each side's routine after it.
-const to_each_scene: List<Text> = ["?", "", "pnpn5p", "pnpnpn", "pnpnpn2", "pnpnpn5"]
+// The rules, the cards, a replay, the curtain, each side's routine after it, an empty list, a list
+// with a show, and a best's curtain.
+const to_each_scene: List<Text> = [
+  "?", "", "pnpn5p", "pnpnpn", "pnpnpn2", "pnpnpn5", "b", "pnpnpnb", "pnpnpnbv",
+]
 
 test "every scene asks for 80 by 24 on just the screens that are smaller" {
   var player = Player.new(12)
@@ -588,7 +593,7 @@ test "from 60 by 17 up, the keys, the score, the hand and the advice are as on a
 
 test "the keys work on a screen with no room at all" {
   var player = Player.new(12, each((0, 0), (1, 1), (80, 0), (0, 24))), full = Player.new(12)
-  for key in "?\r95hupnpnpn2\x1ba".chars {
+  for key in "?\r95hupnpnpn2\x1bapnb".chars.map(c => "{c}") + [down, "v", "\x1b", "\r"] {
     (_, _) = (player.press("{key}"), full.press("{key}"))
     expect (player.game.app, player.game.book) == (full.game.app, full.game.book)
   }
@@ -675,4 +680,89 @@ test "the warning that it isn't saved hides neither the score, the hand nor the 
   shown = essentials(player.press("pn5840037037017h").text())
   player.game.note_save(has_worked: false)
   expect essentials(player.press("").text()) == shown
+}
+
+fn listed(screen: Str) -> List<Text> {
+  screen.lines()
+    .filter(line => line.contains("best") or line.contains(" against "))
+    .map(line => line.words().list().join(" "))
+    .filter(line => not line.starts_with("Show") and not line.contains("q quit"))
+}
+
+test "an empty book says so, and has nothing to play or view" {
+  var player = Player.new(42)
+  screen = player.press("b").text()
+  expect screen.contains("The scrapbook is empty.")
+    and player.press("{down}{up}v\r").text() == screen
+  expect player.press("\x1b").text() == screen_after("", 42)
+}
+
+test "Esc returns from the list to where I was" {
+  var player = Player.new(42)
+  before = player.press(each("h3{right}", "34630630pnpnpn")).text()
+  expect player.press("b7u").text().contains("Your scrapbook")
+  expect player.press("\x1b").text() == before
+}
+
+test "v opens the best attempt's curtain, where either side can be watched, and changes nothing" {
+  var player = Player.new(42)
+  _ = player.press("34630630pnpnpnb\r346306307pnpnpnb\r7")
+  list = player.press("b").text()
+  expect listed(list) == ["> 42 43 against 366, 1 of 6 requests unfinished: act 1, 1 card"]
+  (app, book) = (player.game.app, player.game.book)
+  best = player.press("v").text()
+  expect best.contains("You     43   34630630\n") and not best.contains("A new best")
+  for (key, ending) in [("1", "The house routine"), ("4", "Score 43")] {
+    expect player.press("{key}{right.repeat(30)}").text().lines()[0].trim_end().ends_with(ending)
+    expect player.press("nu\x1b").text() == best
+  }
+
+  expect player.press("ahpn{each("\x1b", "b")}").text() == list
+  expect (player.game.app, player.game.book) == (app, book)
+}
+
+test "v does nothing for a show that has no best" {
+  expect screen_after("5bv") == screen_after("5b")
+}
+
+test "n deals a show that isn't in the book" {
+  var player = Player.new(42)
+  _ = player.press("bnpn")
+  dealt = player.game.app.seed
+
+  // This game has the same luck, and so would deal that show again.
+  player.game = Game.start(player.game.book, dealt, random.new(0))
+  expect player.press("bn").text().contains("Beat 1: the barrel")
+  expect player.game.app.seed != dealt and player.game.book.shows() == [dealt]
+}
+
+test "a long list scrolls, and Enter plays the show that's marked" {
+  var player = Player.new(0)
+  _ = player.press("pnpnpna".repeat(30))
+  expect listed(player.press("b").text()).size == 21
+  for number in reverse 0..30 {
+    marked = listed(player.press("").text()).filter(line => line.starts_with(">"))
+    expect marked.size == 1 and marked[0].starts_with("> {number} 0 against ")
+    _ = player.press(down)
+  }
+
+  _ = player.press("{up}v\x1b")
+  expect player.press("").text().contains("> 1 ")
+  expect player.press("\r").text().starts_with("Show 1  Act 1 of 3")
+}
+
+test "the widest line of the list is whole at 80 by 24" {
+  var player = Player.new(u32.max_value() - 29)
+  _ = player.press("{"pnpnpna".repeat(29)}")
+  for round in 0..2 {
+    player.game.open_show(u32.max_value())
+    for billing in Billing.all {
+      player.copy_the_house()
+      if round == 0 or billing is not :gala { _ = player.press("pn") }
+    }
+  }
+
+  screen = player.press("b").text()
+  expect screen.contains("6 of 6 requests") and screen.contains("unfinished: act 3, 36 cards")
+  expect not screen.contains("…")
 }
