@@ -63,5 +63,9 @@ fn take_hold(path: Path, wait: Duration) -> Hold {
 fn file_in(folder: Path) -> Path { "{folder}/scrapbook" }
 
 fn read_file(folder: Path) -> List<u8>? {
-  io.read(file_in(folder)) catch io.Error { reason: :missing, .. } { return none }
+  file = file_in(folder)
+
+  // Reading a pipe or a device might never end.
+  if (try io.stat(file)).kind is not :file { fail io.error(file, :not_file) }
+  io.read(file)
 }
