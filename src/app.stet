@@ -68,8 +68,14 @@ pub fn App.attempt(self) -> Attempt {
 // Deals the show and lays the attempt's cards again, which ends at the cards or at the curtain.
 // Returns none if the attempt couldn't have been played.
 pub fn App.resume(seed: u32, attempt: Attempt) -> App? {
+  // Going on changes no card, and forgets no hint.
+  claim if result is some(app) { app.seed == seed and app.attempt() == attempt }
+
   var app = App.new(seed)
-  for bow in attempt.bows {
+  for at, bow in attempt.bows {
+    invariant app.seed == seed and app.outcomes.map(outcome => outcome.bow()) == attempt.bows[..at]
+    invariant app.is_over() or app.act.routine.steps.is_empty()
+
     if app.is_over() { return none }
     app.act = try app.act.after(bow.cards)
     app.end_act(bow.hints_bought)

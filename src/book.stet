@@ -14,7 +14,7 @@ pub type Book { pub readonly pages: Map<u32, Page> = Map() }
 pub Book is Bytes { is_saved = true }
 
 // A show's best never goes down.
-spec fn loses_no_best(before: Book, after: Book) -> Bool {
+pub spec fn loses_no_best(before: Book, after: Book) -> Bool {
   every show: u32 {
     if before.best(show) is some(was) { after.best(show) is some(now) and now.total >= was.total }
   }

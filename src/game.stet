@@ -3,7 +3,7 @@
 import random { Rng }
 import ./app { App }
 import ./attempt { Attempt }
-import ./book { Book, Finish }
+import ./book { Book, Finish, loses_no_best }
 
 // A show that the player didn't choose gets a number that's short enough to pass on.
 const random_shows = 100_000
@@ -22,6 +22,8 @@ pub type Game {
   pub readonly browsing: Browsing? = none,
   rng: Rng,
 }
+  claim every method { loses_no_best(old @book, @book) }
+  claim every method { identical(@book, old @book) or @saving is :due }
 
 // With no `show`, it goes on with the attempt that was changed last, or else deals a new show.
 pub fn Game.start(take book: Book, show: u32?, take rng: Rng) -> Game {
@@ -72,6 +74,14 @@ pub fn Game.on_screen(self) -> App? {
 // Makes a move in the show that's on the screen. Every move goes through here, so the book can't
 // miss a change.
 pub fn Game.play(edit self, move: fn(edit App)) {
+  // Looking through the book changes nothing.
+  claim if old @browsing is not none { @app == old @app and identical(@book, old @book) }
+
+  // A change is in the book, unless it finishes the attempt.
+  claim if @app.attempt() != (old @app).attempt() and not @app.attempt().is_finished() {
+    @book.unfinished(@app.seed) == @app.attempt()
+  }
+
   if edit @browsing is some(open) {
     if edit open.best is some(best) { move(edit best) }
     return

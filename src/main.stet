@@ -42,6 +42,9 @@ fn run_on_screen(edit game: Game, folder: Path) -> ui.Ending {
 }
 
 fn save_change(edit game: Game, folder: Path) {
+  claim game.saving is not :due
+  claim if game.saving is :saved and old game.saving is not :saved { shelf.save returned _ }
+
   if game.saving is not :due { return }
   shelf.save(folder, game.book) catch _ {
     game.note_save(has_worked: false)

@@ -35,6 +35,8 @@ pub fn open(folder: Path) -> (Opened, Book) {
 
 // Replaces the whole file at once, so a crash leaves the old book or the new one.
 pub fn save(folder: Path, book: Book) {
+  claim if succeeds { io.save returned _ }
+
   is_held = io.stat(folder) is some(now) and Shelf.holds(now)
   if not is_held { Shelf.keep_hold(take_hold(folder, 0s)) }
 
