@@ -28,6 +28,8 @@ proof fn turns_count_alike(pattern: [Int], other: [Int]) {
   claim counts_as_trick(pattern) == counts_as_trick(other)
 
   turn_back(pattern, other)
+
+  // If the pattern counts, so does the one that it's a turn of.
   prove every k in 0..other.size {
     if counts_as_trick(turned(other, k)) { counts_as_trick(other) }
   } by {
