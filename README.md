@@ -5,8 +5,9 @@ A card game for the terminal. A juggler lies on her back and kicks a barrel, a b
 A pattern laid twice running is a trick, and the audience calls for some by name. A show has three acts, and each can be replayed as arcs.
 
     stet build
-    tmp/main      # a new show
-    tmp/main 42   # show 42, which is the same every time
+    tmp/main                # the show that you left unfinished, or a new one
+    tmp/main 42             # show 42, which is dealt the same every time
+    tmp/main --book FOLDER  # with the scrapbook in that folder
 
 It's drawn for 80 columns by 24 rows or more, in a font that has Braille characters, and asks you to enlarge a smaller screen. For a first trick in show 42, press Enter, type `34630630`, and press `p` to watch it.
 
@@ -17,11 +18,33 @@ It's drawn for 80 columns by 24 rows or more, in a font that has Braille charact
 | u or Backspace | Takes back the last card |
 | h | Asks the coach for a way to a request, for 5 points |
 | p | Performs the act. Then Space pauses, ← → step, Esc returns to the cards, and n goes on to the next act |
+| b | Opens the scrapbook, from the cards or the curtain |
 | ? | Shows the rules |
-| q | Quits. Nothing is saved |
+| q | Quits. Every change has been saved, unless the screen says "Not saved" |
+
+At the curtain, 1 to 3 replay the house's acts, 4 to 6 replay yours, and `a` goes on to the next show.
 
 ## Scoring
 Each trick scores once in an act: the cards of its best passage, added up. A request earns 25 more, and a full strip earns 10. The house has played the same hand and met every request. Its score is the one to beat, and you can watch its routines after the show.
+
+## The scrapbook
+The game keeps a scrapbook in `~/.local/share/foot-juggler`, or in the folder that `--book` names, and makes the folder if it's missing. The book is one file there, called `scrapbook`. Each card that you lay or take back, each hint that you buy and each act that you end is saved before the screen shows it.
+
+For each show, the book has at most one unfinished attempt, and your best finished one: the highest total after hints, or the earlier in a tie. Opening a show goes on with its attempt, at the cards and with its hints still paid for, or else starts afresh. With no number, the game goes on with the unfinished attempt that you changed last, or else deals a show that isn't in the book.
+
+`b` lists the shows, last changed first.
+
+| Key | What it does in the list |
+|-|-|
+| ↑ ↓ | Chooses a show. Page Up, Page Down, Home and End work too |
+| Enter | Plays it |
+| v | Opens the curtain of its best attempt, where 1 to 6 replay the acts |
+| n | Deals a show that isn't in the book |
+| Esc | Goes back |
+
+If the book can't be read, is damaged, has cards that couldn't have been laid, or is in use by another game, the game says so, leaves it alone and exits with 1. To start a new book, move the file away. If a save fails, play goes on, and every screen says "Not saved" until a later one works, which then has all that you did.
+
+With 1,000 finished shows, the game opened in 0.2 s, and a card was saved and shown in 3 ms. A slower disk makes each card wait longer.
 
 ## The coach
 The coach finds a way to an open request whenever your hand and the strip allow one. If she sees none, she charges nothing.
@@ -43,6 +66,11 @@ In the Evening she always settles whether both can be met. In a Gala she stops a
 - Any cards that the coach finds, for a hint or a "ready" request, can be laid and then meet that request. A hint is always for a request that's still open. For a hint that's the start of a longer plan, this is checked on every call. That she finds a way whenever there is one is only tested.
 - Unless her advice carries a warning, there are more cards that can be laid after it and meet every request. That holds because she checks her whole plan on every call. Putting the advice and its warning on the screen is only tested.
 - Asking for a hint changes no card, and costs 5 if it brings up a route that you haven't paid for, or else nothing. Which hint is on the screen, as you lay cards and take them back, is only tested.
+- While the game runs, nothing lowers or removes a show's best. A finished attempt replaces the best just when its total is higher or there's none, and a change to one show leaves the other pages alone.
+- A move that changes an attempt, and doesn't finish it, is put in the book. Watching a best from the list changes neither the book nor the show that you were playing.
+- A game that's rebuilt from an attempt has just that attempt's cards and hints, in every act. That every attempt you play can be rebuilt, with the same hand and scores, is only tested.
+- Any change to the book calls for a save, and the book counts as saved again only once a write of the file has succeeded. What's in that file, and that the screen waits for it, are only tested.
+- The search for a show that isn't in the book never finds one that is.
 
 The proofs say what each answer is, and don't rule out a crash.
 
@@ -52,7 +80,10 @@ The proofs say what each answer is, and don't rule out a crash.
 - Every screen is tested to ask for 80 by 24 just when it's smaller, and from 60 by 17 up to show the score, the hand and the coach's advice all the same.
 - The coach is tested to lead from the first beat through every set of requests, even with no spare cards, and on sampled deals after a false start has been taken back. She agrees with a search of every run of cards on the last ten beats of sampled deals, and finds a way from any beat of a random routine that meets a request, with only that routine's cards.
 - That she says the requests can't all be met just when that's so, and prefers a ready request that keeps the rest, is tested against a slow model, in sampled Evenings and Galas with few beats to spare. She also finds a plan from any beat of a random routine that meets every request, with only that routine's cards, and never gives up on the house routine. Her speed was measured by hand.
-- The keys, the replay and the other screens are tested, and a script plays a whole show in the built program.
+- Every attempt in the book is played through by the rules each time that the book is opened, and each best's total is checked. That any cut or changed byte is refused is tested on one sample book, and that a book reads back as it was written on sampled ones.
+- The real `main` is tested on a simulated machine, with kills, power cuts, a full, failing or slow disk, and games that start at once. It comes back with every card that was shown without "Not saved", and with its best.
+- The order of the list, and which attempt the game goes on with, are tested against a list of every change.
+- The keys, the replay and the other screens are tested. A script plays a whole show in the built program, kills a game, starts a second on its book, and times a book of 1,000 shows.
 
 ## The code
-In src/, routine, act, trick, passages and score have the rules. repertoire and dealer set the puzzles. coach finds a way to one request, planner a way to all of them, and advice chooses what she says. app and replay hold the game's state. view has the keys, and lays out what the other modules draw. src/proofs/ has the longer lemmas, and proofs/found/ the proofs that `stet prove` has saved.
+In src/, routine, act, trick, passages and score have the rules. repertoire and dealer set the puzzles. coach finds a way to one request, planner a way to all of them, and advice chooses what she says. app and replay hold one show's state, and attempt is what's kept of it. book has the scrapbook's pages, and game puts each move in them. book_file turns the book into bytes and checks it, and shelf, which alone uses files, locks its folder and saves it. saved/ records the file's layout. A book holds show numbers and cards, so a change to the deals or the scoring would make old books unplayable. view has the keys, and lays out what the other modules draw. src/proofs/ has the longer lemmas, and proofs/found/ the proofs that `stet prove` has saved.
