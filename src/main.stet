@@ -7,6 +7,7 @@ import random
 import screen_io { ScreenIo }
 import settings
 import system
+import tasks
 import terminal
 import extra/term_ui as ui
 import ./book_file { Flaw }
@@ -46,7 +47,11 @@ fn save_change(edit game: Game, folder: Path) {
   claim if game.saving is :saved and old game.saving is not :saved { shelf.save returned _ }
 
   if game.saving is not :due { return }
-  shelf.save(folder, game.book) catch _ {
+
+  // A panic here counts as a failed save. Left to the event loop, it would undo a move that may
+  // already be in the file.
+  book = game.book
+  tasks.isolated(() => shelf.save(folder, book)) catch _ {
     game.note_save(has_worked: false)
     return
   }

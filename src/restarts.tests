@@ -280,3 +280,15 @@ test "my best lasts from one game to the next, until I beat it" with scenarios {
     expect has_all(screen_of(process), ["Score 49", "The audience is on its feet!"])
   })
 }
+
+test "a panic while saving is a failed save, and doesn't undo the card" with scenarios {
+  on_a_machine(() => {
+    process = launch("42")
+    _ = press(process, "\r3")
+    screen = simulate(replay: "task_panic(Disk.publish, 1)", () => press(process, "4"))
+    expect strip_of(screen) == "34" and screen.contains("Not saved")
+    expect not press(process, "6").contains("Not saved")
+    quit(process)
+    expect strip_of(play_and_quit("", "")) == "346"
+  })
+}
