@@ -1,12 +1,11 @@
 # Notes
 
 ## Open questions about the spec
+- **Should dropping a show throw away its best?** Here it doesn't. The ticket says that a dropped show's line leaves the list, but it doesn't mention bests, and a best never goes down (rule 15). So a show with a best loses only its unfinished attempt, if it has one. Its line stays where it is, still chosen, and the question says that the best stays.
 - **How long is a long flight?** Here a table needs 4 beats or more. With three objects the average throw is 3, so this is the least that makes a table awkward. It rules out the jugglers' plain 3, 441 and 531 as patterns to keep going.
 - **How do three objects start on two feet?** The barrel is on the left foot for beat 1, the ball is on the right for beat 2, and the table is already in the air, due on beat 3.
 - **Does "safe" look ahead?** No. A card is safe if this throw is. Some throw is always safe, but the player may have used up its cards, and then takes cards back or bows early.
 - **Is "wherever it starts" a place on the strip, or a place in the pattern?** Both. 630, 306 and 063 are one trick, on any beat and either foot. 603 is another.
-- **Does a fresh attempt that's begun from the list open at the rules?** No, at the cards, as "another show" does. The rules come up by themselves only when the game starts with a fresh attempt.
-- **What if the book is changed from outside while a game has it open?** The game leaves it as it is, and says "Not saved" until it's put back or removed.
 
 ## Rules that must always hold
 1. No two objects ever land on the same beat.
@@ -25,6 +24,8 @@
 14. Stopping and going on never changes a card or a score. Hints stay paid for, and I never pay twice for one.
 15. A show's best never goes down.
 16. A book that can't be read, has been damaged or holds cards that couldn't have been laid is never played from or written over.
+17. Nothing is dropped until I've answered y.
+18. Dropping a show changes no other show.
 
 ## Other rules
 - The acts have 16, 24 and 36 beats, and 1, 2 and 3 requests. The whole hand is dealt face up: the house routine's cards and 8 spares.
@@ -45,9 +46,12 @@
 - "Another show" is the show with the next number.
 - A change is laying a card, taking one back, buying a hint or ending an act. So is asking, a beat sooner, for a hint that's paid for. A key that's refused, free advice, a replay and opening a show aren't changes, and don't move a show up the list.
 - An attempt whose cards have all been taken back is still unfinished. The picked card and the answer to my last key aren't kept.
+- A fresh attempt that's begun from the list opens at the cards. The rules come up by themselves only when the game starts with a fresh attempt.
 - A fresh attempt pays for its own hints, whatever an earlier one bought.
 - A replay of my own act counts that act's hints against its score from the first beat.
 - A best's curtain that's opened from the list doesn't call it new, and has no "another show". There b returns to the list, as Esc does.
+- The question about a drop takes the place of the list's line of keys. Ctrl-C, Ctrl-Z and Ctrl-L work there as they do everywhere.
+- A book that's changed from outside during play is left as it is. The screen says "Not saved" until it's put back or removed.
 - After a save has failed, the game tries again at the next change, and once more as it ends. If that fails too, it says why once the screen is put back.
 - If the book's folder is removed during play, the next save makes it again, with the whole book. If it can't be made at the start, the game exits with 1.
 - "Not saved" begins the top line. Under 28 columns, it moves the request for room down a line.
