@@ -69,6 +69,20 @@ pub fn Book.keep_finished(edit self, show: u32, take finish: Finish) -> Bool {
   is_new_best
 }
 
+// Throws away the show's unfinished attempt. A best is never lost, so a page that has one stays, in
+// its place.
+pub fn Book.drop_show(edit self, show: u32) {
+  claim @unfinished(show) is none and @best(show) == (old self).best(show)
+  claim @pages.has(show) == (@best(show) is not none)
+  claim differs_only_in(show, old self, self)
+
+  if @best(show) is some(best) {
+    @pages[show] = Page { best }
+  } else {
+    @pages.retain((other, _) => other != show)
+  }
+}
+
 fn put_last(edit pages: Map<u32, Page>, show: u32, take page: Page) {
   pages.retain((other, _) => other != show)
   pages[show] = page

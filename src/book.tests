@@ -25,7 +25,7 @@ type Total = Int where -2 <= it <= 2
 // A change with a total finishes its attempt.
 data Change { show: Show, mark: Card, total: Total? }
 
-test "the book agrees with a list of every change" (changes: List<Change>) {
+fn book_after(changes: [Change]) -> Book {
   var book = Book.new()
   for change in changes {
     if change.total is some(total) {
@@ -35,6 +35,11 @@ test "the book agrees with a list of every change" (changes: List<Change>) {
     }
   }
 
+  book
+}
+
+test "the book agrees with a list of every change" (changes: List<Change>) {
+  book = book_after(changes)
   var latest = List<Change>()
   for _, change in reverse changes {
     if latest.all(later => later.show != change.show) { latest.push(change) }
@@ -49,5 +54,30 @@ test "the book agrees with a list of every change" (changes: List<Change>) {
     })
 
     expect book.best(last.show) == finishes.sorted_by(finish => -finish.total).first()
+  }
+}
+
+test "dropping a show with no best is like never having played it" (
+  changes: List<Change>,
+  show: Show,
+) {
+  var book = book_after(changes.filter(change => change.show != show or change.total is none))
+  book.drop_show(show)
+  without = book_after(changes.filter(change => change.show != show))
+  expect book == without and book.shows() == without.shows()
+}
+
+test "a dropped show keeps its best and its place" (
+  earlier: List<Change>,
+  later: List<Change>,
+  show: Show,
+  total: Total,
+) {
+  before = book_after(earlier + [Change { show, mark: 1, total }] + later)
+  var book = copy before
+  book.drop_show(show)
+  expect book.shows() == before.shows() and book.last_unfinished() != u32(show)
+  for number, page in before.pages {
+    expect book.pages.get(number) == if number == show { Page { best: page.best } } else { page }
   }
 }
