@@ -11,8 +11,9 @@ const random_shows = 100_000
 // A change is `due` only from its key until the end of that pass of the view.
 pub type Saving = saved | due | failed
 
-// The player is at the list, or else at the curtain of the chosen show's `best`.
-pub data Browsing { chosen: Size = 0, best: App? = none }
+// The player is at the list, or else at the curtain of the chosen show's `best`. `to_drop` is the
+// show that the list is asking about.
+pub data Browsing { chosen: Size = 0, best: App? = none, to_drop: u32? = none }
 
 pub type Game {
   pub readonly app: App,
@@ -53,8 +54,9 @@ pub fn Game.open_list(edit self) {
 
 pub fn Game.close_list(edit self) { @browsing = none }
 
+// The choice stays on a show for as long as the list is asking about it.
 pub fn Game.choose(edit self, at: Size) {
-  if edit @browsing is some(open) { open.chosen = at }
+  if edit @browsing is some(open) and open.to_drop is none { open.chosen = at }
 }
 
 // It's none if the book is empty.
@@ -64,6 +66,30 @@ pub fn Game.open_chosen_best(edit self) {
   show = @chosen_show() else return
   best = @book.best(show) else return
   if edit @browsing is some(open) { open.best = resumed(show, best.attempt) }
+}
+
+pub fn Game.show_to_drop(self) -> u32? { (try @browsing).to_drop }
+
+pub fn Game.ask_to_drop(edit self) {
+  show = @chosen_show()
+  if edit @browsing is some(open) { open.to_drop = show }
+}
+
+pub fn Game.cancel_drop(edit self) {
+  if edit @browsing is some(open) { open.to_drop = none }
+}
+
+pub fn Game.confirm_drop(edit self) {
+  some(Browsing { chosen, to_drop: some(show), .. }) = @browsing else return
+  if @book.unfinished(show) is not none {
+    @book.drop_show(show)
+    @saving = :due
+  }
+
+  // Otherwise its next move would put the dropped cards back in the book.
+  if @app.seed == show { @app = App.new(show) }
+  last_line = max(@book.pages.size - 1, 0)
+  @browsing = Browsing { chosen: min(chosen, last_line) }
 }
 
 // The show that's on the screen, or none at the list.

@@ -62,3 +62,52 @@ test "after any moves in any shows, the book has the game as it stands" (choices
     }
   }
 }
+
+fn Game.drop_line(edit self, at: Size) {
+  @open_list()
+  @choose(at)
+  @ask_to_drop()
+  @confirm_drop()
+}
+
+// Its list has shows 0, 1 and 2 in that order, each in act 2, and show 0 is being played.
+fn three_shows() -> Game {
+  var game = start(Book.new(), 0)
+  for show in [u32(2), 1, 0] {
+    game.open_show(show)
+    game.play((edit app) => bow(edit app))
+  }
+
+  game.note_save(has_worked: true)
+  game
+}
+
+test "a drop chooses the line below, or else the last, and restarts only the dropped show" {
+  (at, next) = each((0, 1), (1, 2), (2, 1))
+  var game = three_shows()
+  game.drop_line(at)
+  expect game.chosen_show() == u32(next) and game.saving is :due
+  expect game.app == if at == 0 { App.new(0) } else { three_shows().app }
+  game.open_show(u32(at))
+  expect game.app == App.new(u32(at))
+}
+
+test "a drop needs a question that's still open" {
+  var game = three_shows()
+  game.confirm_drop()
+  game.open_list()
+  game.confirm_drop()
+  game.ask_to_drop()
+  game.cancel_drop()
+  game.confirm_drop()
+  expect (game.app, game.book) == (three_shows().app, three_shows().book) and game.saving is :saved
+}
+
+test "dropping a show that has only a best leaves nothing to save" {
+  var game = three_shows()
+  game.finish()
+  game.note_save(has_worked: true)
+  before = game.book
+  game.drop_line(0)
+  expect game.book == before and game.saving is :saved and game.chosen_show() == 0
+}
