@@ -187,11 +187,35 @@ fn curtain_call(edit game: Game, shown: App) {
 fn list_page(edit game: Game) {
   browsing = game.browsing else panic("the list is open")
   game.choose(contents.show(game.book, browsing.chosen))
-  key_line("↑↓ choose  Enter play  v view its best  n new show  Esc back")
+  if browsing.to_drop is some(number) {
+    drop_question(edit game, number)
+    return
+  }
+
+  key_line("↑↓ choose  Enter play  v view its best  d drop  n new show  Esc back")
   if game.chosen_show() is some(number) and ui.is_pressed(:enter) { game.open_show(number) }
   if ui.is_pressed(:char('v')) { game.open_chosen_best() }
+  if ui.is_pressed(:char('d')) { game.ask_to_drop() }
   if ui.is_pressed(:char('n')) { game.open_new_show() }
   if ui.is_pressed(:escape) { game.close_list() }
+}
+
+// It shares a row with its keys, so that asking doesn't scroll the list.
+fn drop_question(edit game: Game, number: u32) {
+  kept = if game.book.best(number) is none { "" } else { " Its best stays in the list." }
+  ui.row(gap: 2, () => {
+    ui.label("Drop show {number}?{kept}", style: look.warning)
+    key_line("y drop  n/Esc keep")
+  })
+
+  // The list would scroll if it got its keys.
+  ui.intercept_keys(event => not works_during_question(event))
+  if ui.is_pressed(:char('y')) { game.confirm_drop() }
+  if ui.is_pressed(:char('n')) or ui.is_pressed(:escape) { game.cancel_drop() }
+}
+
+fn works_during_question(event: tui.Event) -> Bool {
+  event is :key(:char('y' | 'n' | 'q') | :escape, :plain) | :key(:char('c' | 'z' | 'l'), :ctrl)
 }
 
 fn header(billing: Billing, house: Act, status: Str) {

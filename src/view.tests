@@ -500,7 +500,7 @@ test "the rules fit on the screen, and the game is as it was afterward" {
   expect screen_after("53?4\r") == screen_after("53")
 }
 
-const every_key = "0 1 2 3 4 5 6 7 8 9 u h p n a ? b v".words().map(key => copy key)
+const every_key = "0 1 2 3 4 5 6 7 8 9 u h p n a ? b v d y bd bdy".words().map(key => copy key)
   + [" ", "\r", "\r\r\r\r", "\x1b", left, right, up, down]
 
 test "no line is cut short on a screen of 80 by 24" (seed: u32, choices: List<u8>) {
@@ -547,9 +547,9 @@ test "asking for 80 by 24 hides neither the score, the hand nor the hint" {
 }
 
 // The rules, the cards, a replay, the curtain, each side's routine after it, an empty list, a list
-// with a show, and a best's curtain.
+// with a show, a best's curtain, and the question about a show without a best and with one.
 const to_each_scene: List<Text> = [
-  "?", "", "pnpn5p", "pnpnpn", "pnpnpn2", "pnpnpn5", "b", "pnpnpnb", "pnpnpnbv",
+  "?", "", "pnpn5p", "pnpnpn", "pnpnpn2", "pnpnpn5", "b", "pnpnpnb", "pnpnpnbv", "pnbd", "pnpnpnbd",
 ]
 
 test "every scene asks for 80 by 24 on just the screens that are smaller" {
@@ -593,7 +593,7 @@ test "from 60 by 17 up, the keys, the score, the hand and the advice are as on a
 
 test "the keys work on a screen with no room at all" {
   var player = Player.new(12, each((0, 0), (1, 1), (80, 0), (0, 24))), full = Player.new(12)
-  for key in "?\r95hupnpnpn2\x1bapnb".chars.map(c => "{c}") + [down, "v", "\x1b", "\r"] {
+  for key in "?\r95hupnpnpn2\x1bapnb".chars.map(c => "{c}") + [down, "v", "\x1b", "\r", "pnbdy"] {
     (_, _) = (player.press("{key}"), full.press("{key}"))
     expect (player.game.app, player.game.book) == (full.game.app, full.game.book)
   }
@@ -765,4 +765,66 @@ test "the widest line of the list is whole at 80 by 24" {
   screen = player.press("b").text()
   expect screen.contains("6 of 6 requests") and screen.contains("unfinished: act 3, 36 cards")
   expect not screen.contains("…")
+}
+
+test "dropping the show that I'm playing throws away its cards and its hints" {
+  var player = Player.new(12)
+  expect player.press("95h").text().contains("Score -5")
+  empty = player.press("bdy").text()
+  expect empty.contains("The scrapbook is empty.") and player.press("d").text() == empty
+  expect player.press("\x1b").text() == screen_after("", 12)
+  expect player.press("b").text() == empty
+  _ = player.press("\x1b")
+  screen = player.press("95").text()
+  expect advised(screen) is none and screen.contains("Score 0")
+  expect listed(player.press("b").text()) == ["> 12 no best unfinished: act 1, 2 cards"]
+}
+
+test "dropping the show that I'm playing throws away its ended acts" {
+  var player = Player.new(42)
+  screen = player.press("34630630pn358bdy\x1b").text()
+  expect screen == screen_after("", 42) and screen.contains("House 77")
+  expect player.press("pnpnpn").text().contains("You scored 0,")
+}
+
+test "a show with a best loses only its unfinished attempt, as the question says" {
+  var player = Player.new(42)
+  asked = player.press("34630630pnpnpn{each("", "b\rh7pn")}bd").text()
+  expect asked.contains("Drop show 42? Its best stays in the list.")
+  expect listed(player.press("y").text()) == ["> 42 43 against 366, 1 of 6 requests"]
+  expect player.press("v").text().contains("You     43   34630630\n")
+  expect player.press("b\x1b").text() == screen_after("", 42)
+  expect player.press("pnpnpn").text().contains("Your best of 43 stands.")
+}
+
+const wheel_up = "\x1b[<64;5;5M"
+const wheel_down = "\x1b[<65;5;5M"
+const click = "\x1b[<0;5;5M\x1b[<0;5;5m"
+
+// Page Up, Page Down, Home and End.
+const paging_keys: List<Text> = ["\x1b[5~", "\x1b[6~", "\x1b[H", "\x1b[F"]
+
+test "until I answer, other keys and the mouse do nothing, even in a list that has scrolled" {
+  var player = Player.new(0)
+  list = player.press("{"pnbn".repeat(50)}b{down.repeat(30)}{up.repeat(each(0, 5))}").text()
+  asked = player.press("d").text()
+  expect listed(asked) == listed(list)
+  for keys in paging_keys
+      + [up, down, wheel_up, wheel_down, click, "\r", "\t", " ", "Y", "dvbauhp5?"] {
+    expect player.press(keys).text() == asked
+  }
+
+  expect player.press(each("n", "\x1b")).text() == list
+  for keys in [down, wheel_down, click] {
+    expect player.press("").text() != player.press(keys).text()
+  }
+}
+
+test "the list's keys, and the widest question with its own, are whole at 80 by 24" {
+  (keys, line) = each(
+    ("pnb", "↑↓ choose  Enter play  v view its best  d drop  n new show  Esc back  q quit"),
+    ("pnbd", "Drop show 4294967295?  y drop  n/Esc keep  q quit"),
+    ("pnpnpnbd", "Drop show 4294967295? Its best stays in the list.  y drop  n/Esc keep  q quit"),
+  )
+  expect screen_after(keys, u32.max_value()).lines()[23].trim_end() == line
 }
