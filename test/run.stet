@@ -118,11 +118,17 @@ fn open_a_thousand_shows() {
   }
 
   game.press("b", until: "366 against 366, 6 of 6 requests")
+  game.press("npnbd", until: "Drop show")
+  answered = Clock.monotonic()
+  game.press("y", until: "> 42 ")
+  dropping = Clock.monotonic() - answered
   game.quit()
 
   // The median leaves out a pause that other tests cause on the same machine.
   laying = times.sorted()[times.size / 2]
-  Console.print("With 1,000 shows, it opened in {opening}, and a card took {laying}.")
+  Console.print(
+    "With 1,000 shows, it opened in {opening}. A card took {laying}, and a drop {dropping}."
+  )
   if opening > 2s or laying > 100ms { panic("that's too slow") }
 }
 
