@@ -20,7 +20,7 @@ pub spec fn loses_no_best(before: Book, after: Book) -> Bool {
   }
 }
 
-spec fn differs_only_in(show: u32, before: Book, after: Book) -> Bool {
+pub spec fn differs_only_in(show: u32, before: Book, after: Book) -> Bool {
   every other: u32 {
     other == show or after.pages.get(other) == before.pages.get(other)
   }

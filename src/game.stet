@@ -3,7 +3,7 @@
 import random { Rng }
 import ./app { App }
 import ./attempt { Attempt }
-import ./book { Book, Finish, loses_no_best }
+import ./book { Book, Finish, differs_only_in, loses_no_best }
 
 // A show that the player didn't choose gets a number that's short enough to pass on.
 const random_shows = 100_000
@@ -25,6 +25,16 @@ pub type Game {
 }
   claim every method { loses_no_best(old @book, @book) }
   claim every method { identical(@book, old @book) or @saving is :due }
+  claim every method {
+    drops_nothing_unasked(old @book, @book, (old @browsing)?.to_drop)
+  }
+
+// No show leaves the book, except the one that the list was asking about.
+spec fn drops_nothing_unasked(before: Book, after: Book, asked: u32?) -> Bool {
+  every show: u32 {
+    if before.pages.has(show) and asked != show { after.pages.has(show) }
+  }
+}
 
 // With no `show`, it goes on with the attempt that was changed last, or else deals a new show.
 pub fn Game.start(take book: Book, show: u32?, take rng: Rng) -> Game {
@@ -71,15 +81,30 @@ pub fn Game.open_chosen_best(edit self) {
 pub fn Game.show_to_drop(self) -> u32? { (try @browsing).to_drop }
 
 pub fn Game.ask_to_drop(edit self) {
+  claim @show_to_drop() == (old self).chosen_show()
+  claim @app == old @app and identical(@book, old @book)
+
   show = @chosen_show()
   if edit @browsing is some(open) { open.to_drop = show }
 }
 
 pub fn Game.cancel_drop(edit self) {
+  claim @show_to_drop() is none and @app == old @app and identical(@book, old @book)
+
   if edit @browsing is some(open) { open.to_drop = none }
 }
 
 pub fn Game.confirm_drop(edit self) {
+  claim if (old self).show_to_drop() is some(asked) {
+    @book.unfinished(asked) is none and differs_only_in(asked, old @book, @book)
+  }
+
+  claim if (old self).show_to_drop() == old @app.seed {
+    @app.seed == old @app.seed and @app.attempt() == Attempt {}
+  } else {
+    @app == old @app
+  }
+
   some(Browsing { chosen, to_drop: some(show), .. }) = @browsing else return
   if @book.unfinished(show) is not none {
     @book.drop_show(show)

@@ -23,6 +23,8 @@ import ./theater
 // This runs again after every key or timer, so change the state only inside a handler, such as
 // `if ui.is_pressed(…)` or `if ui.every(…)`.
 pub fn show(edit game: Game) {
+  claim never uses Game.confirm_drop except [drop_question]
+
   ui.with_size((columns, rows) => {
     top_line(game, columns, rows)
     if game.on_screen() is some(app) {
@@ -202,6 +204,9 @@ fn list_page(edit game: Game) {
 
 // It shares a row with its keys, so that asking doesn't scroll the list.
 fn drop_question(edit game: Game, number: u32) {
+  // Nothing is dropped until the player has answered y.
+  claim before Game.confirm_drop(_) { ui.is_pressed(key: :char('y')) returned true }
+
   kept = if game.book.best(number) is none { "" } else { " Its best stays in the list." }
   ui.row(gap: 2, () => {
     ui.label("Drop show {number}?{kept}", style: look.warning)
