@@ -28,7 +28,7 @@ At the curtain, 1 to 3 replay the house's acts, 4 to 6 replay yours, and `a` goe
 Each trick scores once in an act: the cards of its best passage, added up. A request earns 25 more, and a full strip earns 10. The house has played the same hand and met every request. Its score is the one to beat, and you can watch its routines after the show.
 
 ## The scrapbook
-The game keeps a scrapbook in `~/.local/share/foot-juggler`, or in the folder that `--book` names, and makes the folder if it's missing. The book is one file there, called `scrapbook`. Each card that you lay or take back, each hint that you buy and each act that you end is saved before the screen shows it.
+The game keeps a scrapbook in `~/.local/share/foot-juggler`, or in the folder that `--book` names, and makes the folder if it's missing. The book is one file there, called `scrapbook`. Each card that you lay or take back, each hint that you buy, each act that you end and each drop is saved before the screen shows it.
 
 For each show, the book has at most one unfinished attempt, and your best finished one: the highest total after hints, or the earlier in a tie. Opening a show goes on with its attempt, at the cards and with its hints still paid for, or else starts afresh. With no number, the game goes on with the unfinished attempt that you changed last, or else deals a show that isn't in the book.
 
@@ -39,8 +39,11 @@ For each show, the book has at most one unfinished attempt, and your best finish
 | ↑ ↓ | Chooses a show. Page Up, Page Down, Home and End work too |
 | Enter | Plays it |
 | v | Opens the curtain of its best attempt, where 1 to 6 replay the acts |
+| d | Asks whether to drop it. y drops it, and n or Esc keeps it |
 | n | Deals a show that isn't in the book |
 | Esc | Goes back |
+
+Dropping a show throws away its unfinished attempt, with its cards, ended acts and hints, and takes its line off the list. The show then starts afresh with the same deal, even if you were playing it. A best is never dropped, so a show that has one keeps it, and its line.
 
 If the book can't be read, is damaged, has cards that couldn't have been laid, or is in use by another game, the game says so, leaves it alone and exits with 1. To start a new book, move the file away. If a save fails, play goes on, and every screen says "Not saved" until a later one works, which then has all that you did.
 
@@ -68,6 +71,8 @@ In the Evening she always settles whether both can be met. In a Gala she stops a
 - Asking for a hint changes no card, and costs 5 if it brings up a route that you haven't paid for, or else nothing. Which hint is on the screen, as you lay cards and take them back, is only tested.
 - While the game runs, nothing lowers or removes a show's best. A finished attempt replaces the best just when its total is higher or there's none, and a change to one show leaves the other pages alone.
 - A move that changes an attempt, and doesn't finish it, is put in the book. Watching a best from the list changes neither the book nor the show that you were playing.
+- A show is dropped only when y is pressed, and only the show that the list was asking about can leave the book. Asking, and keeping the show, change neither the book nor the show that you were playing.
+- A drop throws away that show's unfinished attempt, keeps its best, and leaves every other show's page alone. The show that you were playing starts afresh if it's that one, and is otherwise unchanged. The question's words, that other keys do nothing there, and the list's order and chosen line afterward, are only tested.
 - A game that's rebuilt from an attempt has just that attempt's cards and hints, in every act. That every attempt you play can be rebuilt, with the same hand and scores, is only tested.
 - Any change to the book calls for a save, and the book counts as saved again only once a write of the file has succeeded. What's in that file, and that the screen waits for it, are only tested.
 - The search for a show that isn't in the book never finds one that is.
@@ -81,7 +86,7 @@ The proofs say what each answer is, and don't rule out a crash.
 - The coach is tested to lead from the first beat through every set of requests, even with no spare cards, and on sampled deals after a false start has been taken back. She agrees with a search of every run of cards on the last ten beats of sampled deals, and finds a way from any beat of a random routine that meets a request, with only that routine's cards.
 - That she says the requests can't all be met just when that's so, and prefers a ready request that keeps the rest, is tested against a slow model, in sampled Evenings and Galas with few beats to spare. She also finds a plan from any beat of a random routine that meets every request, with only that routine's cards, and never gives up on the house routine. Her speed was measured by hand.
 - Every attempt in the book is played through by the rules each time that the book is opened, and each best's total is checked. That any cut or changed byte is refused is tested on one sample book, and that a book reads back as it was written on sampled ones.
-- The real `main` is tested on a simulated machine, with kills, power cuts, a full, failing or slow disk, and games that start at once. It comes back with every card that was shown without "Not saved", and with its best.
+- The real `main` is tested on a simulated machine, with kills, power cuts, a full, failing or slow disk, and games that start at once. It comes back with every card and drop that was shown without "Not saved", and with its best.
 - The order of the list, and which attempt the game goes on with, are tested against a list of every change.
 - The keys, the replay and the other screens are tested. A script plays a whole show in the built program, kills a game, starts a second on its book, and times a book of 1,000 shows.
 
