@@ -57,6 +57,7 @@ A hint is for one request, but she plans for all of them. If they can all be met
 In the Evening she always settles whether both can be met. In a Gala she stops after trying 100,000 positions for one answer. She then gives a way to one request, and the screen says that it may cost another. She reached that limit 4 times in 29,996 answers, in the Galas of shows 0 to 2499 after one to six random cards. Those were her slowest answers, at about 0.6 s. The slowest of 60,000 in Evenings took 0.2 s.
 
 ## What's proved
+In an act:
 - No two objects ever land on the same beat.
 - Every object is always on a foot or due to land, and is kicked exactly when it comes down.
 - Every throw of the table is 4 or more, and every throw of the barrel changes feet. Some throw or rest is always safe, though you may not hold its card.
@@ -68,13 +69,18 @@ In the Evening she always settles whether both can be met. In a Gala she stops a
 - Each trick scores once in an act: the cards of its best passage added up, and 25 more if it was requested. Before hints, the act's score is the sum of those, and 10 for a full strip. Adding up the acts, and showing the scores, are only tested.
 - Any cards that the coach finds, for a hint or a "ready" request, can be laid and then meet that request. A hint is always for a request that's still open. For a hint that's the start of a longer plan, this is checked on every call. That she finds a way whenever there is one is only tested.
 - Unless her advice carries a warning, there are more cards that can be laid after it and meet every request. That holds because she checks her whole plan on every call. Putting the advice and its warning on the screen is only tested.
-- Asking for a hint changes no card, and costs 5 if it brings up a route that you haven't paid for, or else nothing. Which hint is on the screen, as you lay cards and take them back, is only tested.
-- While the game runs, nothing lowers or removes a show's best. A finished attempt replaces the best just when its total is higher or there's none, and a change to one show leaves the other pages alone.
-- A move that changes an attempt, and doesn't finish it, is put in the book. Watching a best from the list changes neither the book nor the show that you were playing.
-- A show is dropped only when y is pressed, and only the show that the list was asking about can leave the book. Asking, and keeping the show, change neither the book nor the show that you were playing.
-- A drop throws away that show's unfinished attempt, keeps its best, and leaves every other show's page alone. The show that you were playing starts afresh if it's that one, and is otherwise unchanged. The question's words, that other keys do nothing there, and the list's order and chosen line afterward, are only tested.
+- Asking for a hint changes no card. It costs 5 if it brings up a route that you haven't paid for, or else nothing. That a hint stays paid for as you lay cards and take them back, and which one is on the screen, are only tested.
+
+In the scrapbook, the proofs are mostly about single steps, such as entering an attempt or dropping one. That the game takes the right step for each key, with the right show and total, is only tested.
+- While the game runs, nothing lowers or removes a show's best.
+- Entering a finished attempt in the book makes it the best just when its total is higher or there's none. That the last act's end enters it is only tested.
+- Any other move that changes an attempt is put in the book. Entering an attempt, finished or not, changes no other show.
+- While you watch a best from the list, the replay's keys change neither the book nor the show that you were playing.
+- No show can leave the book except the one that the list is asking about, and only y confirms the drop. That nothing else throws away an unfinished attempt, during the question or at another time, is only tested.
+- Bringing up that question, and answering no, change neither the book nor the show that you were playing.
+- A drop throws away that show's unfinished attempt, keeps its best, and changes no other show. If you were playing that show, it starts afresh. The question's words, and the list's order and chosen line afterward, are only tested.
 - A game that's rebuilt from an attempt has just that attempt's cards and hints, in every act. That every attempt you play can be rebuilt, with the same hand and scores, is only tested.
-- Any change to the book calls for a save, and the book counts as saved again only once a write of the file has succeeded. What's in that file, and that the screen waits for it, are only tested.
+- Any change to the book calls for a save, and a save counts as done only if the file was written. What's in the file, that the screen waits for it, and that "Not saved" stays until a save works, are only tested.
 - The search for a show that isn't in the book never finds one that is.
 
 The proofs say what each answer is, and don't rule out a crash.
