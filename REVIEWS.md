@@ -39,3 +39,30 @@ In a scratch copy, each of these slips left the claims of the functions concerne
 - Closing the list clears "Not saved".
 - Opening a best replaces the show that's being played.
 - Taking a card back forgets the hints that were bought.
+
+## 2027-01-07, at 22f504f
+This review looked where the last one didn't, and found one small bug. The code hasn't changed, so the bug and the questions above still stand. Each case below was seen in the built game at 80 by 24, starting with an empty book.
+
+### Bug: when the requests can't all be met, the coach's way isn't always to the nearest
+Input: start show 288, press Enter, and press p and n twice to reach the Gala. Lay `374700707` and press h.
+
+**The right answer:** a way to 55500 Flash, such as `0130555005550`, which has 13 cards and meets it when laid. NOTES.md says that if a Gala's three requests can't all be met, she "warns, and gives a way to the nearest". Both this way and hers lead in with cards that another request needs, so the note's exception for those doesn't decide between them.
+
+**What it did:** she warned, charged 5, and gave `07008050500585001252512525`, for 52512 Cradle. That's 26 cards, which leaves one beat of the strip.
+
+In the sweep below, another request was nearer, by both its lead-in and its whole length, in 3,273 of the 422,994 Gala answers that had this warning. Evenings do it too: in act 2 of show 1494, after `33773008091`, she gives 13 cards for 7041, though `111313` meets 31. The harm is small, since her cards do meet their request, and in show 288 they score more.
+
+### For the owner to decide
+- **"No way" can take the coach three times as long as README.md's slowest answer.** In the Gala of show 86845, lay `556005` and press h. The screen stands still for 1.1 to 1.9 s, where show 328, which reaches her limit, takes 0.4 to 0.5 s. An earlier ticket allows two seconds. No answer was seen to take longer, but a slower machine would.
+- **Backspace does nothing on a terminal that sends it as Ctrl-H,** even with `TERM=vt100` and `stty erase ^H`. u still works.
+- **Esc and a key that arrives within about 30 ms of it are both lost,** as could happen on a slow connection. In a replay, a quick Esc and u neither leaves it nor takes a card back.
+- **A second game isn't refused if it reaches the same file through another folder.** Link `A/scrapbook` to `sub/scrapbook`, and start games on `A` and `A/sub`. Both open. Once one has saved, the other says "Not saved", and its cards are lost when it quits.
+
+### What else was tried, and was right
+- 908,727 answers from the coach, through a caller that isn't committed. They followed random cards, wasted cards and ready requests in the Evenings and Galas of 9,000 shows. None panicked, and 30 reached her limit. Further searches for slow answers dealt about a million Galas, and no deal failed.
+- 1,663 steps of the replays of 60 acts, compared with a separate model of the running score, the tricks' points, the strip, the brackets' names, the commentary and the applause.
+- 1,500 keys, clicks, turns of the wheel and resizes in a list of 66 shows that scrolls, with 50 drops. The chosen show was always in sight, and was the one that was asked about and dropped.
+- Ctrl-Z and fg in tmux, during a replay and during the question about a drop, with a resize and a second game in between.
+- Keys that follow q or Ctrl-C in one burst. Function keys, a terminal's own replies and bytes that aren't UTF-8 laid no card. The safe cards are lit with NO_COLOR, and with TERM unset, dumb, vt100 or linux.
+- A book from the game as it was before drops (75c88c0), with a best and a hint's warning, and that game on a book from this one.
+- Dangling links, a hard link, a private file's mode, one book's folder inside another's, and folders that are renamed, relinked or removed with their parents during play. Odd show numbers and values of `--book` and HOME.
