@@ -1,11 +1,7 @@
 # Notes
 
 ## Open questions about the spec
-- **Should dropping a show throw away its best?** Here it doesn't. The ticket says that a dropped show's line leaves the list, but it doesn't mention bests, and a best never goes down (rule 15). So a show with a best loses only its unfinished attempt, if it has one. Its line stays where it is, still chosen, and the question says that the best stays.
-- **How long is a long flight?** Here a table needs 4 beats or more. With three objects the average throw is 3, so this is the least that makes a table awkward. It rules out the jugglers' plain 3, 441 and 531 as patterns to keep going.
-- **How do three objects start on two feet?** The barrel is on the left foot for beat 1, the ball is on the right for beat 2, and the table is already in the air, due on beat 3.
-- **Does "safe" look ahead?** No. A card is safe if this throw is. Some throw is always safe, but the player may have used up its cards, and then takes cards back or bows early.
-- **Is "wherever it starts" a place on the strip, or a place in the pattern?** Both. 630, 306 and 063 are one trick, on any beat and either foot. 603 is another.
+None.
 
 ## Rules that must always hold
 1. No two objects ever land on the same beat.
@@ -29,6 +25,10 @@
 
 ## Other rules
 - The acts have 16, 24 and 36 beats, and 1, 2 and 3 requests. The whole hand is dealt face up: the house routine's cards and 8 spares.
+- A long flight is 4 beats or more.
+- At the start, the barrel is on the left foot for beat 1, the ball is on the right for beat 2, and the table is already in the air, due on beat 3.
+- A card is safe if this throw is, with no looking ahead. Some throw is always safe, but the player may have used up its cards, and then takes cards back or bows early.
+- 630, 306 and 063 are one trick, on any beat and either foot. 603 is another.
 - A pattern of one card has to come four times to count. Rests alone are never a trick, and 5151 is 51 twice.
 - A passage runs for as long as its pattern does, even partway round. Passages of different tricks may overlap, and each scores.
 - Brackets have two rows, so where three passages overlap, one is drawn over another. A bracket shows its trick's name only if all of the name is in sight.
@@ -50,6 +50,7 @@
 - A fresh attempt pays for its own hints, whatever an earlier one bought.
 - A replay of my own act counts that act's hints against its score from the first beat.
 - A best's curtain that's opened from the list doesn't call it new, and has no "another show". There b returns to the list, as Esc does.
+- A drop never throws away a best. A show that has one loses only its unfinished attempt, if any. Its line stays where it is, still chosen, and the question says that the best stays.
 - The question about a drop takes the place of the list's line of keys. Ctrl-C, Ctrl-Z and Ctrl-L work there as they do everywhere.
 - A book that's changed from outside during play is left as it is. The screen says "Not saved" until it's put back or removed.
 - After a save has failed, the game tries again at the next change, and once more as it ends. If that fails too, it says why once the screen is put back.
