@@ -100,3 +100,82 @@ test "a game whose folder was replaced leaves another game's book alone" {
 
   expect reopened() == book_with("7")
 }
+
+// There are few books, so that a copy is often one that the game has written or tried to write.
+table Sample | digits: Str {
+  first      | "3"
+  second     | "34"
+  third      | "346"
+}
+
+// How many of a save's changes to the disk work before one fails.
+type Changes = Int where 0 <= it <= 6
+
+type Event =
+  | saves(Sample)
+  | saves_on_a_bad_disk(Sample, Changes)
+  | is_put_there(Sample)
+  | is_removed
+
+fn contents_of(sample: Sample) -> List<u8> { book_file.encode(book_with(sample.digits)) }
+
+fn on_disk() -> List<u8>? { Fs.files.get(file) }
+
+// `own` is the last book that the game put in the file, or else the one that it opened.
+fn check_save(sample: Sample, failing_changes: [Int], edit own: List<u8>?) {
+  before = on_disk()
+  if before is not none and before != own {
+    expect save_cards(sample.digits) fails Conflict.changed_outside
+    expect on_disk() == before
+    return
+  }
+
+  Fs.failing_changes = failing_changes
+  save_cards(sample.digits) catch io.Error(_) { expect not failing_changes.is_empty() }
+  Fs.failing_changes = []
+  if on_disk() == contents_of(sample) {
+    own = on_disk()
+  } else {
+    expect on_disk() == before and not failing_changes.is_empty()
+  }
+}
+
+fn check_events(opening: Sample?, events: [Event]) {
+  if opening is some(sample) { Fs.files[file] = contents_of(sample) }
+  var own = on_disk()
+  with Shelf = opened() {
+    for event in events {
+      match event {
+        :saves(sample) => check_save(sample, [], edit own)
+        :saves_on_a_bad_disk(sample, changes) => check_save(sample, [changes], edit own)
+        :is_put_there(sample) => io.save(file, contents_of(sample))
+        :is_removed => io.remove(file)
+      }
+    }
+  }
+}
+
+test "a save replaces the game's own book or a missing one, and no other" (
+  opening: Sample?,
+  events: List<Event>,
+) {
+  check_events(opening, events)
+}
+
+test "wherever a save fails, the game can tell its own book from one that's put back" {
+  failed_save: List<Event> = [:saves_on_a_bad_disk(:second, each(0..=6))]
+  removal: List<Event> = each([], [Event.is_removed])
+  check_events(:first, removal + failed_save + [:is_put_there(each(Sample.all)), :saves(:third)])
+}
+
+test "wherever a save fails, and whichever call fails next, the next save works" {
+  with Shelf = opened() {
+    save_cards("3")
+    Fs.failing_calls = [each(0..30), each(0..6)]
+    save_cards("34") catch _ {}
+    Fs.failing_calls = []
+    save_cards("346")
+  }
+
+  expect reopened() == book_with("346")
+}
