@@ -22,6 +22,7 @@ None.
 16. A book that can't be read, has been damaged or holds cards that couldn't have been laid is never played from or written over.
 17. Nothing is dropped until I've answered y.
 18. Dropping a show changes no other show.
+19. If the game finds that my book has been replaced or changed from outside, it leaves it as it is, even if it's a copy that the game once wrote.
 
 ## Other rules
 - The acts have 16, 24 and 36 beats, and 1, 2 and 3 requests. The whole hand is dealt face up: the house routine's cards and 8 spares.
@@ -52,7 +53,7 @@ None.
 - A best's curtain that's opened from the list doesn't call it new, and has no "another show". There b returns to the list, as Esc does.
 - A drop never throws away a best. A show that has one loses only its unfinished attempt, if any. Its line stays where it is, still chosen, and the question says that the best stays.
 - The question about a drop takes the place of the list's line of keys. Ctrl-C, Ctrl-Z and Ctrl-L work there as they do everywhere.
-- A book that's changed from outside during play is left as it is. The screen says "Not saved" until it's put back or removed.
+- A failed save that got as far as replacing the file counts as the last save. One that didn't leaves the book before it as the game's own.
 - After a save has failed, the game tries again at the next change, and once more as it ends. If that fails too, it says why once the screen is put back.
 - If the book's folder is removed during play, the next save makes it again, with the whole book. If it can't be made at the start, the game exits with 1.
 - "Not saved" begins the top line. Under 28 columns, it moves the request for room down a line.

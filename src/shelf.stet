@@ -17,20 +17,21 @@ type Hold { lock: io.Lock, folder: io.Stat }
 // Only `open` makes one, so nothing is saved to a book that was refused.
 pub type Opened {
   hold: Hold,
-  // The file before the last save, and what that save wrote. If it failed, the file may be either.
-  found: List<u8>?,
-  written: List<u8>? = none,
+  own: List<u8>?,  // the last book that this game put in the file, or else the one that it opened
+  // What a save is writing. It stays after a panic, or a failure that left the file unreadable,
+  // since the file may then have either book.
+  writing: List<u8>? = none,
 }
 
 // It's a port because the view, which saves, runs in a task of its own.
-pub shared port Shelf = Opened { holds, keep_hold, begin_save }
+pub shared port Shelf = Opened { holds, keep_hold, begin_save, end_save }
 
 // Returns an empty book if the folder has none.
 pub fn open(folder: Path) -> (Opened, Book) {
   hold = take_hold(folder, wait_for_lock)
   found = read_file(folder)
   book = if found is some(contents) { book_file.decode(contents) } else { Book.new() }
-  (Opened { hold, found }, book)
+  (Opened { hold, own: found }, book)
 }
 
 // Replaces the whole file at once, so a crash leaves the old book or the new one.
@@ -42,18 +43,29 @@ pub fn save(folder: Path, book: Book) {
 
   contents = book_file.encode(book)
   if not Shelf.begin_save(read_file(folder), contents) { fail Conflict.changed_outside }
-  io.save(file_in(folder), contents)
+  io.save(file_in(folder), contents) catch e {
+    // A save can fail after it has replaced the file.
+    Shelf.end_save(read_file(folder))
+    fail e
+  }
+
+  Shelf.end_save(contents)
 }
 
 fn Opened.holds(self, folder: io.Stat) -> Bool { folder.is_same_file(@hold.folder) }
 
 fn Opened.keep_hold(edit self, take hold: Hold) { @hold = hold }
 
-// Returns false if the file that was found isn't one that this game read or wrote.
+// Returns false if the file that was found isn't this game's own book.
 fn Opened.begin_save(edit self, take found: List<u8>?, take contents: List<u8>) -> Bool {
-  if found is not none and found != @found and found != @written { return false }
-  (@found, @written) = (found, contents)
+  if found is not none and found != @own and found != @writing { return false }
+  @end_save(found)
+  @writing = contents
   true
+}
+
+fn Opened.end_save(edit self, take in_file: List<u8>?) {
+  if @writing.take() is some(written) and in_file == written { @own = in_file }
 }
 
 fn take_hold(path: Path, wait: Duration) -> Hold {
