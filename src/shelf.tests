@@ -1,3 +1,4 @@
+import file_details
 import system { FakeDisk }
 import ./attempt { Attempt }
 import ./helpers { cards_of }
@@ -116,17 +117,34 @@ type Event =
   | saves_on_a_bad_disk(Sample, Changes)
   | is_put_there(Sample)
   | is_removed
+  | is_linked_to(Sample?)
 
 fn contents_of(sample: Sample) -> List<u8> { book_file.encode(book_with(sample.digits)) }
 
 fn on_disk() -> List<u8>? { Fs.files.get(file) }
 
+fn is_link() -> Bool { io.stat_no_follow(file)?.kind == :link }
+
+fn put_there(sample: Sample) {
+  io.remove(file)
+  io.save(file, contents_of(sample))
+}
+
+// With no sample, the link leads to nothing.
+fn link_to(sample: Sample?) {
+  io.remove(file)
+  io.remove("home/book/target")
+  if sample is some(there) { io.save("home/book/target", contents_of(there)) }
+  file_details.make_symlink("target", file)
+}
+
 // `own` is the last book that the game put in the file, or else the one that it opened.
 fn check_save(sample: Sample, failing_changes: [Int], edit own: List<u8>?) {
   before = on_disk()
-  if before is not none and before != own {
+  if is_link() or (before is not none and before != own) {
+    changes_tried = Fs.changes_tried
     expect save_cards(sample.digits) fails Conflict.changed_outside
-    expect on_disk() == before
+    expect on_disk() == before and Fs.changes_tried == changes_tried
     return
   }
 
@@ -148,8 +166,9 @@ fn check_events(opening: Sample?, events: [Event]) {
       match event {
         :saves(sample) => check_save(sample, [], edit own)
         :saves_on_a_bad_disk(sample, changes) => check_save(sample, [changes], edit own)
-        :is_put_there(sample) => io.save(file, contents_of(sample))
+        :is_put_there(sample) => put_there(sample)
         :is_removed => io.remove(file)
+        :is_linked_to(sample) => link_to(sample)
       }
     }
   }
