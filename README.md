@@ -45,7 +45,11 @@ For each show, the book has at most one unfinished attempt, and your best finish
 
 Dropping a show throws away its unfinished attempt, with its cards, ended acts and hints, and takes its line off the list. The show then starts afresh with the same deal, even if you were playing it. A best is never dropped, so a show that has one keeps it, and its line.
 
-If the book can't be read, is damaged, has cards that couldn't have been laid, or is in use by another game, the game says so, leaves it alone and exits with 1. To start a new book, move the file away. If a save fails, play goes on, and every screen says "Not saved" until a later one works, which then has all that you did.
+If the book can't be read, is damaged, has cards that couldn't have been laid, or is in use by another game, the game says so, leaves it alone and exits with 1. To start a new book, move the file away.
+
+The file itself must be in the folder. A `scrapbook` that's a symbolic link is refused in the same way, wherever it leads, and one that appears during play is a change from outside. A link to the whole folder works.
+
+If a save fails, play goes on, and every screen says "Not saved" until a later one works, which then has all that you did.
 
 The game saves only over its own book, which is the one that it last saved, or the one that it opened until then. Any other, such as a backup that you put back during play, is left as it is, even when you quit. From your next change the screen says "Not saved". Saving works again once the game's own book is put back or the file is removed. To play from the backup, quit and start again. The game looks at the file just before each save, so it can miss a book that's put there in the middle of one.
 
@@ -95,7 +99,7 @@ The proofs say what each answer is, and don't rule out a crash.
 - That she says the requests can't all be met just when that's so, and prefers a ready request that keeps the rest, is tested against a slow model, in sampled Evenings and Galas with few beats to spare. She also finds a plan from any beat of a random routine that meets every request, with only that routine's cards, and never gives up on the house routine. Her speed was measured by hand.
 - Every attempt in the book is played through by the rules each time that the book is opened, and each best's total is checked. That any cut or changed byte is refused is tested on one sample book, and that a book reads back as it was written on sampled ones.
 - The real `main` is tested on a simulated machine, with kills, power cuts, a full, failing or slow disk, and games that start at once. It comes back with every card and drop that was shown without "Not saved", and with its best.
-- That a save replaces only the game's own book or a missing one is tested on sampled runs of saves, failed saves, removals and copies put back.
+- That a save replaces only the game's own book or a missing one is tested on sampled runs of saves, failed saves, removals, links and copies put back.
 - The order of the list, and which attempt the game goes on with, are tested against a list of every change.
 - The keys, the replay and the other screens are tested. A script plays a whole show in the built program, kills a game, starts a second on its book, and times a book of 1,000 shows.
 

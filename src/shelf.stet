@@ -9,6 +9,7 @@ const wait_for_lock = 250ms
 pub table Conflict | text: Str {
   in_use           | "is in use by another game"
   changed_outside  | "was changed from outside the game"
+  link             | "is a link, but the file itself must be in the folder"
 }
 
 // The lock is on the folder, since every save puts a new file in it.
@@ -41,8 +42,9 @@ pub fn save(folder: Path, book: Book) {
   is_held = io.stat(folder) is some(now) and Shelf.holds(now)
   if not is_held { Shelf.keep_hold(take_hold(folder, 0s)) }
 
+  found = read_file(folder) catch Conflict.link { fail Conflict.changed_outside }
   contents = book_file.encode(book)
-  if not Shelf.begin_save(read_file(folder), contents) { fail Conflict.changed_outside }
+  if not Shelf.begin_save(found, contents) { fail Conflict.changed_outside }
   io.save(file_in(folder), contents) catch e {
     // A save can fail after it has replaced the file.
     Shelf.end_save(read_file(folder))
@@ -78,8 +80,11 @@ fn file_in(folder: Path) -> Path { "{folder}/scrapbook" }
 
 fn read_file(folder: Path) -> List<u8>? {
   file = file_in(folder)
-
-  // Reading a pipe or a device might never end.
-  if (try io.stat(file)).kind is not :file { fail io.error(file, :not_file) }
-  io.read(file)
+  match (try io.stat_no_follow(file)).kind {
+    :file => io.read(file)
+    // The folder's lock wouldn't keep another game from the file that it leads to.
+    :link => fail Conflict.link
+    // Reading a pipe or a device might never end.
+    else => fail io.error(file, :not_file)
+  }
 }
