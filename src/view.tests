@@ -828,3 +828,71 @@ test "the list's keys, and the widest question with its own, are whole at 80 by 
   )
   expect screen_after(keys, u32.max_value()).lines()[23].trim_end() == line
 }
+
+// Few values, on both sides of the least room that the question needs.
+const widths: List<Int> = [0, 30, 40, 59, 60, 61, 80]
+const heights: List<Int> = [0, 1, 3, 5, 16, 17, 18, 24]
+const list_keys: List<Text> = ["d", "y", "d", "y", "n", "\x1b", "b", down]
+
+// The list is open, and has more shows than fit on 17 rows. Every other one has a best too.
+fn player_with_a_long_list() -> Player {
+  var player = Player.new(u32.max_value())
+  for show in u32.max_value() - 15..=u32.max_value() {
+    player.game.open_show(show)
+    if show % 2 == 0 { _ = player.press("pnpnpnb\r") }
+    _ = player.press("5")
+  }
+
+  _ = player.press("b")
+  player
+}
+
+test "a show is dropped only by a y to a question that's on the screen, with its number" (
+  moves: List<(u8, u8, u8)>,
+) {
+  var player = player_with_a_long_list()
+  for (width, height, choice) in moves.first_items(20) {
+    player.session.resize((widths[width % widths.size], heights[height % heights.size]))
+    key = list_keys[choice % list_keys.size]
+    (screen, before) = (player.press("").text(), player.game.book)
+    _ = player.press(key)
+    for show in before.shows() {
+      if player.game.book.pages.get(show) != before.pages.get(show) {
+        expect key == "y" and screen.contains("Drop show {show}?")
+      }
+    }
+  }
+}
+
+test "from 60 by 17 up, the question gives the show's whole number, and y drops it" {
+  var player = player_with_a_long_list()
+  (keys, show) = each(("", u32.max_value()), (down, u32.max_value() - 1))
+  _ = player.press("{keys}d")
+  if each(false, true) { player.game.note_save(has_worked: false) }
+  for size in [(200, 60), (80, 24), (60, 24)] + List.filled_by(21, less => (80 - less, 17)) {
+    player.session.resize(size)
+    expect player.press("").text().contains("Drop show {show}?")
+  }
+
+  _ = player.press("y")
+  expect player.game.book.unfinished(show) is none
+}
+
+test "under 60 by 17, d asks nothing, and n, Esc and q still answer a question that's open" {
+  small = each((0, 0), (40, 3), (59, 17), (60, 16), (59, 80), (200, 16))
+  var player = Player.new(42)
+  list = player.press("346b").text()
+  _ = player.press("d")
+
+  // The y comes with the new size, before anything has been drawn for it.
+  player.session.resize(small)
+  _ = player.press("y")
+  answer = each("n", "\x1b", "q")
+  _ = player.press(answer)
+  expect player.session.has_quit() == (answer == "q") and player.game.book.shows() == [42]
+  if answer == "q" { return }
+
+  _ = player.press("d")
+  player.session.resize((80, 24))
+  expect player.press("y").text() == list
+}
