@@ -20,7 +20,7 @@ None.
 14. Stopping and going on never changes a card or a score. Hints stay paid for, and I never pay twice for one.
 15. A show's best never goes down.
 16. A book that can't be read, has been damaged or holds cards that couldn't have been laid is never played from or written over.
-17. Nothing is dropped until I've answered y.
+17. A show is dropped only by a y to a question that I can see, with that show's number.
 18. Dropping a show changes no other show.
 19. If the game finds that my book has been replaced or changed from outside, it leaves it as it is, even if it's a copy that the game once wrote.
 
@@ -43,7 +43,7 @@ None.
 - A hint too long for its line gives the trick's number without its name.
 - A hint shows from the beat on which it was asked for, for as long as the strip follows it. On an earlier beat, the coach can be asked afresh.
 - A hint is free if it finds no way, or only one that's already on the screen or paid for. Other cards for a request that's ready are an ordinary hint. Taking cards back doesn't refund it, so a score can be negative.
-- Under 80 columns or 24 rows, every screen asks for 80 by 24 on its top line, where it may shorten the title. Under 60 columns or 17 rows, the request takes the place of the title and the score. The keys still work.
+- Under 80 columns or 24 rows, every screen asks for 80 by 24 on its top line, where it may shorten the title. Under 60 columns or 17 rows, the request takes the place of the title and the score. The keys still work, except d and y in the list.
 - "Another show" is the show with the next number.
 - A change is laying a card, taking one back, buying a hint or ending an act. So is asking, a beat sooner, for a hint that's paid for. A key that's refused, free advice, a replay and opening a show aren't changes, and don't move a show up the list.
 - An attempt whose cards have all been taken back is still unfinished. The picked card and the answer to my last key aren't kept.

@@ -45,6 +45,8 @@ For each show, the book has at most one unfinished attempt, and your best finish
 
 Dropping a show throws away its unfinished attempt, with its cards, ended acts and hints, and takes its line off the list. The show then starts afresh with the same deal, even if you were playing it. A best is never dropped, so a show that has one keeps it, and its line.
 
+Dropping needs a screen of at least 60 columns by 17 rows, where the question always gives the show's whole number. On a smaller one, d and y do nothing. If the screen shrinks that far during the question, n, Esc and q still work, and y works once there's room again.
+
 If the book can't be read, is damaged, has cards that couldn't have been laid, or is in use by another game, the game says so, leaves it alone and exits with 1. To start a new book, move the file away.
 
 The file itself must be in the folder. A `scrapbook` that's a symbolic link is refused in the same way, wherever it leads, and one that appears during play is a change from outside. A link to the whole folder works.
@@ -82,7 +84,7 @@ In the scrapbook, the proofs are mostly about single steps, such as entering an 
 - Entering a finished attempt in the book makes it the best just when its total is higher or there's none. That the last act's end enters it is only tested.
 - Any other move that changes an attempt is put in the book. Entering an attempt, finished or not, changes no other show.
 - While you watch a best from the list, the replay's keys change neither the book nor the show that you were playing.
-- No show can leave the book except the one that the list is asking about, and only y confirms the drop. That nothing else throws away an unfinished attempt, during the question or at another time, is only tested.
+- No show can leave the book except the one that the list is asking about, and only y confirms the drop, on a screen of at least 60 by 17. That the question can be seen there, with the show's number, is only tested. That nothing else throws away an unfinished attempt, during the question or at another time, is only tested.
 - Bringing up that question, and answering no, change neither the book nor the show that you were playing.
 - A drop throws away that show's unfinished attempt, keeps its best, and changes no other show. If you were playing that show, it starts afresh. The question's words, and the list's order and chosen line afterward, are only tested.
 - A game that's rebuilt from an attempt has just that attempt's cards and hints, in every act. That every attempt you play can be rebuilt, with the same hand and scores, is only tested.

@@ -30,7 +30,7 @@ pub fn show(edit game: Game) {
     if game.on_screen() is some(app) {
       scene(edit game, app, columns)
     } else {
-      list_page(edit game)
+      list_page(edit game, columns, rows)
     }
   })
 
@@ -58,12 +58,15 @@ const full_rows = 24
 // The card table with no arcs, counting its header and its line of keys.
 const least_rows = board.height + strip.height + stage.height + 2
 
+// A smaller screen may hide the hand, or the question about a drop.
+fn has_room(columns: Size, rows: Size) -> Bool { columns >= hand.width and rows >= least_rows }
+
 const enlarge = "Enlarge to {full_columns}x{full_rows}"
 const not_saved = "Not saved"
 
 // The warnings share the title's row, so that they hide nothing below.
 fn top_line(game: Game, columns: Size, rows: Size) {
-  if columns < hand.width or rows < least_rows {
+  if not has_room(columns, rows) {
     warnings_alone(game, columns)
     return
   }
@@ -186,26 +189,27 @@ fn curtain_call(edit game: Game, shown: App) {
   }
 }
 
-fn list_page(edit game: Game) {
+fn list_page(edit game: Game, columns: Size, rows: Size) {
   browsing = game.browsing else panic("the list is open")
   game.choose(contents.show(game.book, browsing.chosen))
   if browsing.to_drop is some(number) {
-    drop_question(edit game, number)
+    drop_question(edit game, number, columns, rows)
     return
   }
 
   key_line("↑↓ choose  Enter play  v view its best  d drop  n new show  Esc back")
   if game.chosen_show() is some(number) and ui.is_pressed(:enter) { game.open_show(number) }
   if ui.is_pressed(:char('v')) { game.open_chosen_best() }
-  if ui.is_pressed(:char('d')) { game.ask_to_drop() }
+  if has_room(columns, rows) and ui.is_pressed(:char('d')) { game.ask_to_drop() }
   if ui.is_pressed(:char('n')) { game.open_new_show() }
   if ui.is_pressed(:escape) { game.close_list() }
 }
 
 // It shares a row with its keys, so that asking doesn't scroll the list.
-fn drop_question(edit game: Game, number: u32) {
-  // Nothing is dropped until the player has answered y.
+fn drop_question(edit game: Game, number: u32, columns: Size, rows: Size) {
+  // Nothing is dropped until the player has answered y, on a screen that shows the question.
   claim before Game.confirm_drop(_) { ui.is_pressed(key: :char('y')) returned true }
+  claim before Game.confirm_drop(_) { columns >= 60 and rows >= 17 }
 
   kept = if game.book.best(number) is none { "" } else { " Its best stays in the list." }
   ui.row(gap: 2, () => {
@@ -215,7 +219,7 @@ fn drop_question(edit game: Game, number: u32) {
 
   // The list would scroll if it got its keys.
   ui.intercept_keys(event => not works_during_question(event))
-  if ui.is_pressed(:char('y')) { game.confirm_drop() }
+  if has_room(columns, rows) and ui.is_pressed(:char('y')) { game.confirm_drop() }
   if ui.is_pressed(:char('n')) or ui.is_pressed(:escape) { game.cancel_drop() }
 }
 

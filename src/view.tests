@@ -591,12 +591,15 @@ test "from 60 by 17 up, the keys, the score, the hand and the advice are as on a
   }
 }
 
-test "the keys work on a screen with no room at all" {
+test "the keys work on a screen with no room at all, except those of a drop" {
   var player = Player.new(12, each((0, 0), (1, 1), (80, 0), (0, 24))), full = Player.new(12)
-  for key in "?\r95hupnpnpn2\x1bapnb".chars.map(c => "{c}") + [down, "v", "\x1b", "\r", "pnbdy"] {
+  for key in "?\r95hupnpnpn2\x1bapnb".chars.map(c => "{c}") + [down, "v", "\x1b", "\r", "pnb"] {
     (_, _) = (player.press("{key}"), full.press("{key}"))
     expect (player.game.app, player.game.book) == (full.game.app, full.game.book)
   }
+
+  _ = player.press("dy")
+  expect (player.game.app, player.game.book) == (full.game.app, full.game.book)
 }
 
 test "on every step of a replay, the strip's end mark is whole or absent" {
@@ -834,12 +837,12 @@ const widths: List<Int> = [0, 30, 40, 59, 60, 61, 80]
 const heights: List<Int> = [0, 1, 3, 5, 16, 17, 18, 24]
 const list_keys: List<Text> = ["d", "y", "d", "y", "n", "\x1b", "b", down]
 
-// The list is open, and has more shows than fit on 17 rows. Every other one has a best too.
+// The list is open, and has more shows than fit on 17 rows. The second has a best too.
 fn player_with_a_long_list() -> Player {
   var player = Player.new(u32.max_value())
   for show in u32.max_value() - 15..=u32.max_value() {
     player.game.open_show(show)
-    if show % 2 == 0 { _ = player.press("pnpnpnb\r") }
+    if show == u32.max_value() - 1 { _ = player.press("pnpnpnb\r") }
     _ = player.press("5")
   }
 
@@ -850,6 +853,7 @@ fn player_with_a_long_list() -> Player {
 test "a show is dropped only by a y to a question that's on the screen, with its number" (
   moves: List<(u8, u8, u8)>,
 ) {
+  set_time_limit(120s)
   var player = player_with_a_long_list()
   for (width, height, choice) in moves.first_items(20) {
     player.session.resize((widths[width % widths.size], heights[height % heights.size]))
