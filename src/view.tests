@@ -357,6 +357,27 @@ test "if the requests can't all be met, the screen says so for as long as the hi
   expect met.contains("Bravo!") and not has_warning(met)
 }
 
+test "if no lead-in spares the other requests' cards, the coach still takes the nearest" {
+  (seed, keys, request, size, scores) = each(
+    (288, "pnpn374700707", "55500", 13, (14, 9)),
+    (1494, "pn33773008091", "31", 6, (0, -5)),
+    (40, "pn386170", "8013", 13, (0, -5)),
+  )
+  var player = Player.new(u32(seed))
+  expect player.press(keys).text().contains("Score {scores.0}")
+  screen = player.press("h").text()
+  expect screen.contains("Score {scores.1}") and screen.contains(not_all)
+  cards = advised(screen) else panic("there's no advice")
+  expect screen.contains("Coach: for {request} ") and cards.size == size
+  expect player.press(cards).text().contains("★ {request} ")
+}
+
+test "the coach passes over a nearer request, to spare the cards that the open ones need" {
+  screen = screen_after("pnpn529701h", 4)
+  expect screen.contains("for 52512 Cradle, lay 3005251252512.") and screen.contains(not_all)
+  expect screen_after("pnpn5297011", 4).contains("☆ 64113 Moving Day     ready:")
+}
+
 test "at her limit, the screen says that her way may cost another request while it shows" {
   set_time_limit(120s)
   var player = Player.new(328)
