@@ -1,4 +1,4 @@
-import random
+import random { Rng }
 import ./act { Hand }
 import ./dealer
 import ./helpers { act_of, cards_of, routine_from, trick_of }
@@ -177,5 +177,80 @@ test "the coach can take over from any beat of the house routine" (seed: u32, bi
   for card in dealt.house.routine.cards() {
     expect (find_way(act) is none) == open_requests(act).is_empty()
     act.lay(card)
+  }
+}
+
+// Tries every run of exactly `throws` cards that leaves `kept` in the hand.
+fn is_ready_after(act: Act, trick: Trick, throws: Int, kept: [Card]) -> Bool {
+  if throws == 0 { return can_go_straight_into(act, trick) }
+  act.safe_cards().any(card => {
+    spares(act, [card], kept)
+      and act.after([card]) is some(next)
+      and is_ready_after(next, trick, throws - 1, kept)
+  })
+}
+
+// Whether the hand has these cards over and above `kept`.
+fn spares(act: Act, cards: [Card], kept: [Card]) -> Bool {
+  cards.all(card => {
+    held = act.held(card) else return true
+    held >= (cards + kept).count(it => it == card)
+  })
+}
+
+// The fewest cards that make one of the tricks ready, and the first trick that so few do.
+fn nearest(act: Act, tricks: [Trick], kept: [Card]) -> (Int, Trick)? {
+  for throws in 0..=act.beats - act.routine.beat() {
+    for trick in tricks {
+      if is_ready_after(act, trick, throws, kept) { return (throws, trick) }
+    }
+  }
+
+  none
+}
+
+// The start of the way, up to where its request is ready.
+fn lead_in_of(act: Act, way: Way) -> List<Card> {
+  for size in 0..way.cards.size {
+    later = act.after(way.cards[..size]) else panic("the way can't be laid")
+    if can_go_straight_into(later, way.request) { return way.cards[..size] }
+  }
+
+  panic("the way doesn't lead to its request")
+}
+
+fn twice_round(tricks: [Trick]) -> List<Card> {
+  tricks.flat_map(trick => trick.cards + trick.cards)
+}
+
+// The hand has few cards beyond those of the requests, so often no lead-in can spare them.
+fn tight_act(billing: Billing, edit rng: Rng) -> Act {
+  requests = rng.sample(billing.favorites(), billing.request_count)
+  laid = routine_from(List.filled_by(rng.below(8), _ => u8(rng.below(256)))).cards()
+  var hand: Hand = [0; 10]
+  for card in laid + twice_round(requests) { hand[card] += 1 }
+  for _ in 0..rng.below(4) { hand[rng.between(1, 9)] += 1 }
+  beats = laid.size + 2 * requests[0].cards.size + rng.below(6)
+  Act.new(beats, hand, requests).after(laid) else panic("the routine can't be laid")
+}
+
+test "the coach takes the nearest request, by a lead-in that spares the others if there's one" (
+  seed: u32,
+) {
+  var rng = random.new(seed)
+  for billing in [Billing.evening, :gala, :gala, :gala] {
+    act = tight_act(billing, edit rng)
+    open = open_requests(act)
+    way = find_way(act) else {
+      expect nearest(act, open, []) is none
+      continue
+    }
+
+    lead_in = lead_in_of(act, way)
+    if nearest(act, open, twice_round(open)) is some((throws, _)) {
+      expect lead_in.size == throws and spares(act, lead_in, twice_round(open))
+    } else {
+      expect nearest(act, open, []) == (lead_in.size, way.request)
+    }
   }
 }
