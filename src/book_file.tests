@@ -87,3 +87,18 @@ test "a book that the first release wrote still opens" {
     + "00030700030700010704000007040001070400010d4e05080400000307000307000107043810b075"
   expect decode(codec.from_hex(hex) else panic("it's hex")) == sample()
 }
+
+// The Gala of show 288, with a hint that the coach would no longer choose.
+const book_with_an_old_hint =
+  "666f6f742d6a7567676c6572207363726170626f6f6b0a812f3e6219200182381404efe083374c767cb5"
+    + "e1a202dc65b5e100400040a103ce6b048d69d0c0defb821837b5e1450502050102582303070407000007"
+    + "0007000700000800050005000005080500000102050205010205020509490307040700000700077e9716"
+    + "b0"
+
+test "a hint comes back as it was bought, and stays paid for, whatever the coach would say now" {
+  book = decode(codec.from_hex(book_with_an_old_hint) else panic("it's in hex"))
+  var game = Game.start(book, none, random.new(0))
+  game.play((edit app) => app.ask_for_hint())
+  expect game.app.advice()?.way.cards == cards_of("07008050500585001252512525")
+  expect game.app.points() == 9 and game.book == book
+}

@@ -1,3 +1,4 @@
+import crc
 import ./helpers { cards_of }
 import ./score { Score }
 
@@ -64,4 +65,18 @@ test "the coach leads through every set of requests with no card to spare" {
 test "following the coach from the first beat meets every request" (seed: u32, billing: Billing) {
   var rng = random.new(seed)
   expect coach.open_requests(coached(deal(billing, edit rng).act)) == []
+}
+
+// The dealer asks the coach, and a saved book has only show numbers and cards.
+test "every set of requests is dealt as saved books expect" {
+  var deals = ""
+  for billing in Billing.all {
+    for seed, requests in selections(billing.favorites(), billing.request_count) {
+      var rng = random.new(seed)
+      dealt = deal_for(billing.beats, requests, edit rng)
+      deals.add("{dealt.act.dealt} {dealt.house.routine.cards()}\n")
+    }
+  }
+
+  expect crc.crc32(0, deals) == 2904980296
 }
