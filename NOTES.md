@@ -37,7 +37,8 @@ None.
 - Any pattern that repeats is a trick, even one that couldn't be kept up for ever.
 - A throw may land after the strip's end, but not on another object's beat. In the replay she keeps whatever lands after her last card, piled on her feet.
 - An act may be performed, and left, before its strip is full. Once it's left, it can't be changed.
-- Of the ways that keep every request in reach, the coach takes the first ready one, then the nearest, and then the start of the shortest routine that meets them all. The nearest leads in with cards that another open request needs only if there's no other way.
+- Of the ways that keep every request in reach, the coach takes the first ready one, then the nearest, and then the start of the shortest routine that meets them all.
+- The nearest request is the one that the fewest cards make ready. The coach first looks among the lead-ins that spare the cards of every open request, where the lower cards win a tie. If there's none, she looks among all of them, and the request that's listed first wins a tie.
 - If a Gala's three requests can't all be met, she needn't keep two in reach. She warns, and gives a way to the nearest.
 - Her warning takes the place of the heading over the requests, for as long as its advice shows.
 - A hint too long for its line gives the trick's number without its name.

@@ -60,7 +60,7 @@ With 1,000 finished shows, the game opened in 0.2 s, and a card was saved and sh
 ## The coach
 The coach finds a way to an open request whenever your hand and the strip allow one. If she sees none, she charges nothing.
 
-A hint is for one request, but she plans for all of them. If they can all be met, they still can after her cards, so following her meets them all. If a ready request keeps the rest in reach, she names it for nothing. If they can't all be met, she gives a way to one, and the screen says so.
+A hint is for one request, but she plans for all of them. If they can all be met, they still can after her cards, so following her meets them all. If a ready request keeps the rest in reach, she names it for nothing. If they can't all be met, the screen says so, and she gives a way to the nearest, which is the one that the fewest cards make ready. She prefers a lead-in that spares the cards that the other open requests need.
 
 In the Evening she always settles whether both can be met. In a Gala she stops after trying 100,000 positions for one answer. She then gives a way to one request, and the screen says that it may cost another. She reached that limit 4 times in 29,996 answers, in the Galas of shows 0 to 2499 after one to six random cards. Those were her slowest answers, at about 0.6 s. The slowest of 60,000 in Evenings took 0.2 s.
 
@@ -97,7 +97,7 @@ The proofs say what each answer is, and don't rule out a crash.
 - That the hand can meet every request is checked on every deal, and the game won't offer one that fails. That the check passes is tested for every set of requests.
 - That the lit cards are just the playable ones is tested in all three acts, on screens from 60 by 17 to 250 by 80. A smaller screen can hide some or all of the hand. That no unsafe card is lit there is tested on one hand.
 - Every screen is tested to ask for 80 by 24 just when it's smaller, and from 60 by 17 up to show the score, the hand and the coach's advice all the same.
-- The coach is tested to lead from the first beat through every set of requests, even with no spare cards, and on sampled deals after a false start has been taken back. She agrees with a search of every run of cards on the last ten beats of sampled deals, and finds a way from any beat of a random routine that meets a request, with only that routine's cards.
+- The coach is tested to lead from the first beat through every set of requests, even with no spare cards, and on sampled deals after a false start has been taken back. She agrees with a search of every run of cards on the last ten beats of sampled deals, and finds a way from any beat of a random routine that meets a request, with only that routine's cards. That her way is to the nearest request is tested against a search of every run of cards, on sampled hands and strips with little to spare.
 - That she says the requests can't all be met just when that's so, and prefers a ready request that keeps the rest, is tested against a slow model, in sampled Evenings and Galas with few beats to spare. She also finds a plan from any beat of a random routine that meets every request, with only that routine's cards, and never gives up on the house routine. Her speed was measured by hand.
 - Every attempt in the book is played through by the rules each time that the book is opened, and each best's total is checked. That any cut or changed byte is refused is tested on one sample book, and that a book reads back as it was written on sampled ones.
 - The real `main` is tested on a simulated machine, with kills, power cuts, a full, failing or slow disk, and games that start at once. It comes back with every card and drop that was shown without "Not saved", and with its best.

@@ -61,8 +61,8 @@ pub fn straight_into(act: Act, trick: Trick) -> List<Card>? {
   none
 }
 
-// Returns a way to an open request, or none if the hand and the strip allow none. It leads in with
-// cards that another open request needs only if there's no other way.
+// Returns a way to the nearest open request, or none if the hand and the strip allow none. It leads
+// in with cards that another open request needs only if there's no other way.
 pub fn find_way(act: Act) -> Way? {
   claim if result is some(way) {
     act.requests.has(way.request) and not is_performed(act.routine.cards(), way.request)
@@ -74,41 +74,38 @@ pub fn find_way(act: Act) -> Way? {
   }
 
   requests = open_requests(act)
-  if requests.size > 1 and search(act, requests) is some(way) { return way }
-  for request in requests {
-    if search(act, [request]) is some(way) { return way }
-  }
-
-  none
+  if requests.size > 1 and search(act, [requests]) is some(way) { return way }
+  search(act, requests.map(request => [request]))
 }
 
 // Returns a way to whichever of these requests needs the fewest throws to lead into it. Those
-// throws use only cards that none of them needs.
-fn search(act: Act, requests: [Trick]) -> Way? {
-  claim if result is some(way) { requests.has(way.request) }
+// throws use only cards that no request in its group needs. The groups share one queue, so they
+// advance a beat at a time, and the earlier one wins a tie.
+fn search(act: Act, groups: [List<Trick>]) -> Way? {
+  claim if result is some(way) { groups.any(requests => requests.has(way.request)) }
   claim if result is some(way) { leads_to(act, way.cards, way.request) }
   claim if result is some(way) {
     way.cards.size > 0 and with_cards(act, way.cards) is not none
   }
 
-  runs = requests.map(request => passage_of(request, 0))
-  var queue = Deque<Act>(), visits = Map<List<Int>, List<List<Int>>>()
-  queue.push_back(act)
-  while queue.pop_front() is some(reached) {
-    invariant every later in queue {
+  runs = groups.map(requests => requests.map(request => passage_of(request, 0)))
+  var queue = Deque<(Size, Act)>(), visits = Map<(Size, List<Int>), List<List<Int>>>()
+  for group in 0..groups.size { queue.push_back((group, act)) }
+  while queue.pop_front() is some((group, reached)) {
+    invariant every (_, later) in queue {
       act.routine.cards().is_prefix_of(later.routine.cards())
         and with_cards(act, later.routine.cards()[act.routine.beat()..]) == later
     }
 
     // A second route to a position is worth following only if it leaves some card that each earlier
     // route spent.
-    spares = spare_cards(reached, runs)
-    edit earlier = visits.get_or_insert(position(reached), [])
+    spares = spare_cards(reached, runs[group])
+    edit earlier = visits.get_or_insert((group, position(reached)), [])
     if earlier.any(counts => has_as_many(counts, spares)) { continue }
     earlier.push(spares)
 
     spec lead_in = reached.routine.cards()[act.routine.beat()..]
-    for request in requests {
+    for request in groups[group] {
       if straight_into(reached, request) is some(rest) {
         proof laid_in_two_goes(act, lead_in, reached, rest)
         prove act.routine.cards() + (lead_in + rest) == reached.routine.cards() + rest
@@ -121,7 +118,7 @@ fn search(act: Act, requests: [Trick]) -> Way? {
       next = reached.after([card]) else panic("a safe card was refused")
       proof laid_in_two_goes(act, lead_in, reached, [card])
       prove next.routine.cards()[act.routine.beat()..] == lead_in + [card]
-      queue.push_back(next)
+      queue.push_back((group, next))
     }
   }
 
