@@ -529,3 +529,14 @@ test "if the screen shrinks during the question, y waits until there's room" wit
     expect book_on_disk().shows() == []
   })
 }
+
+test "Backspace takes a card back, whether it's sent as Ctrl-H or as byte 127" with scenarios {
+  on_a_machine(() => {
+    process = lay_346_in("shows")
+    expect strip_of(press(process, "\x08")) == "34"
+    screen = press(process, "\x7f")
+    expect strip_of(screen) == "3" and screen.contains("Score 0") and not screen.contains("Coach")
+    quit(process)
+    expect strip_of(play_and_quit("", "")) == "3"
+  })
+}
