@@ -921,3 +921,11 @@ test "under 60 by 17, d asks nothing, and n, Esc and q still answer a question t
   player.session.resize((80, 24))
   expect player.press("y").text() == list
 }
+
+test "in every scene, Backspace does just what u does, however the terminal sends it" {
+  keys = each(to_each_scene + ["346", "95h", "346b", "346bd"])
+  var player = Player.new(12), with_u = Player.new(12)
+  (_, _) = (player.press(keys), with_u.press(keys))
+  expect player.press(each("\x7f", "\x08")).text() == with_u.press("u").text()
+  expect (player.game.app, player.game.book) == (with_u.game.app, with_u.game.book)
+}
