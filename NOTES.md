@@ -45,6 +45,7 @@ None.
 - A hint shows from the beat on which it was asked for, for as long as the strip follows it. On an earlier beat, the coach can be asked afresh.
 - A hint is free if it finds no way, or only one that's already on the screen or paid for. Other cards for a request that's ready are an ordinary hint. Taking cards back doesn't refund it, so a score can be negative.
 - Under 80 columns or 24 rows, every screen asks for 80 by 24 on its top line, where it may shorten the title. Under 60 columns or 17 rows, the request takes the place of the title and the score. The keys still work, except d and y in the list.
+- Ctrl-H is Backspace, since some terminals send it that way.
 - "Another show" is the show with the next number.
 - A change is laying a card, taking one back, buying a hint or ending an act. So is asking, a beat sooner, for a hint that's paid for. A key that's refused, free advice, a replay and opening a show aren't changes, and don't move a show up the list.
 - An attempt whose cards have all been taken back is still unfinished. The picked card and the answer to my last key aren't kept.

@@ -238,6 +238,11 @@ fn key_line(keys: Str) { ui.label("{keys}  q quit", style: look.faint) }
 
 fn is_digit_pressed(digit: Card) -> Bool { ui.is_pressed(:char(Char(u8('0' + digit)))) }
 
+// Some terminals send it as Ctrl-H.
+fn is_backspace_pressed() -> Bool {
+  ui.is_pressed(:backspace) or ui.is_pressed(:char('h'), mods: :ctrl)
+}
+
 fn prompt(act: Act) -> Text {
   if act.is_full() { return "The strip is full. Press p to perform it." }
   if act.safe_cards().is_empty() {
@@ -281,7 +286,7 @@ fn card_keys(edit app: App) {
 
   if ui.is_pressed(:left) { app.move_pick(-1) }
   if ui.is_pressed(:right) { app.move_pick(1) }
-  if ui.is_pressed(:char('u')) or ui.is_pressed(:backspace) { app.take_back() }
+  if ui.is_pressed(:char('u')) or is_backspace_pressed() { app.take_back() }
   if ui.is_pressed(:char('h')) { app.ask_for_hint() }
   if ui.is_pressed(:char('?')) { app.open_rules() }
   if ui.is_pressed(:char('p')) { app.perform() }
