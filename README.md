@@ -84,7 +84,7 @@ In the scrapbook, the proofs are mostly about single steps, such as entering an 
 - Entering a finished attempt in the book makes it the best just when its total is higher or there's none. That the last act's end enters it is only tested.
 - Any other move that changes an attempt is put in the book. Entering an attempt, finished or not, changes no other show.
 - While you watch a best from the list, the replay's keys change neither the book nor the show that you were playing.
-- No show can leave the book except the one that the list is asking about, and only y confirms the drop, on a screen of at least 60 by 17. That the question can be seen there, with the show's number, is only tested. That nothing else throws away an unfinished attempt, during the question or at another time, is only tested.
+- No show can leave the book except the one that the list is asking about, and only y confirms the drop, when the question is told that it has at least 60 by 17. It's only tested that this is the screen's size, that the question then shows with the show's number, and that nothing else throws away an unfinished attempt, during the question or at another time.
 - Bringing up that question, and answering no, change neither the book nor the show that you were playing.
 - A drop throws away that show's unfinished attempt, keeps its best, and changes no other show. If you were playing that show, it starts afresh. The question's words, and the list's order and chosen line afterward, are only tested.
 - A game that's rebuilt from an attempt has just that attempt's cards and hints, in every act. That every attempt you play can be rebuilt, with the same hand and scores, is only tested.
