@@ -2,7 +2,6 @@
 import file_details
 import io
 import unix
-import extra/tui
 import server/scenarios {
   HostProcess, becomes_true, main_host, power_loss, read_file_bytes, set_disk_fault, start_command,
   write_file,
@@ -10,56 +9,12 @@ import server/scenarios {
 import ./attempt { Attempt }
 import ./book { Book }
 import ./book_file
-import ./main
-
-const book_path = "shows/scrapbook"
-
-fn on_a_machine(story: fn()) { scenarios.run(main.main, autostart: false, story) }
-
-fn screen_of(process: HostProcess) -> Text {
-  var pane = tui.Pane.new(80, 24, 0)
-  _ = pane.push(process.terminal_output().bytes)
-  pane.frame(0).text()
+import ./playing/machine {
+  book_on_disk, book_path, copy_of_book, launch, lay_346_in, on_a_machine, play_and_quit, press,
+  quit, screen_of,
 }
-
-fn launch(show: Str = "", book: Str = "shows") -> HostProcess {
-  process = start_command("{show} --book {book}", has_terminal: true)
-  scenarios.wait(1s)
-  process
-}
-
-// Types the keys, and returns the screen once it has settled.
-fn press(process: HostProcess, keys: Str) -> Text {
-  process.type_text(keys)
-  scenarios.wait(200ms)
-  screen_of(process)
-}
-
-fn quit(process: HostProcess) {
-  process.type_text("q")
-  expect process.wait_for_exit(1s) == 0
-}
-
-fn play_and_quit(show: Str, keys: Str) -> Text {
-  process = launch(show)
-  screen = press(process, keys)
-  quit(process)
-  screen
-}
-
-fn has_all(screen: Str, texts: [Str]) -> Bool { texts.all(text => screen.contains(text)) }
-
-// The cards on the strip, which has a row for each foot.
-fn strip_of(screen: Str) -> Text {
-  [left, right] = ["left ", "right "].map(foot => {
-    row = screen.lines().first_where(line => line.starts_with(foot)) else panic("it has no strip")
-    row.bytes.filter(byte => byte.is_digit())
-  }) else panic("she has two feet")
-
-  List
-    .filled_by(left.size + right.size, at => if at % 2 == 0 { left[at / 2] } else { right[at / 2] })
-    .utf8_lossy()
-}
+import ./playing/player { down }
+import ./playing/screen_text { has_all, numbers_listed, strip_of }
 
 test "with no number, the game goes on where I left it" with scenarios {
   on_a_machine(() => {
@@ -173,10 +128,6 @@ test "after a failed save, the game tries once more as it ends" with scenarios {
     set_disk_fault(:ok)
     expect strip_of(play_and_quit("", "")) == if has_room { "346" } else { "34" }
   })
-}
-
-fn book_on_disk() -> Book {
-  book_file.decode(read_file_bytes(book_path) else panic("the book is gone"))
 }
 
 test "whatever fails, the game comes back with every card that I saw saved" with scenarios {
@@ -294,16 +245,6 @@ test "a panic while saving is a failed save, and doesn't undo the card" with sce
   })
 }
 
-const down = "\x1b[B"
-
-// The numbers in the list, with a mark on the chosen one, as in "12 >43 42".
-fn numbers_listed(screen: Str) -> Text {
-  screen.lines()
-    .filter(line => line.contains("unfinished:"))
-    .map(line => line.first_bytes(12).replace(" ", ""))
-    .join(" ")
-}
-
 fn ask_about_the_second_of_three() -> HostProcess {
   (_, _) = (play_and_quit("42", "\r346"), play_and_quit("43", "\r53"))
   process = launch("12")
@@ -402,8 +343,6 @@ test "whatever fails, a drop that I saw saved stays, and no other show changes" 
   })
 }
 
-fn copy_of_book() -> List<u8> { read_file_bytes(book_path) else panic("there's no book") }
-
 test "a backup that's put back after a drop is left alone, and has the show" with scenarios {
   on_a_machine(() => {
     (_, _) = (play_and_quit("42", "\r34630630pn358"), play_and_quit("43", "\r53"))
@@ -445,12 +384,6 @@ fn make_link(at: Path, target: Path) {
 
 fn target_of(link: Path) -> Text {
   main_host().run_function(() => file_details.link_target(link)).utf8_lossy()
-}
-
-fn lay_346_in(book: Str) -> HostProcess {
-  process = launch("42", book)
-  _ = press(process, "\r346")
-  process
 }
 
 test "a book that's a link is refused, wherever it leads" with scenarios {

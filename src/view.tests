@@ -1,49 +1,13 @@
 // A Session runs the view with no terminal.
 import random
-import extra/tui { Frame }
 import ./advice { advise }
-import ./book { Book }
 import ./helpers { cards_of }
 import ./model
+import ./playing/player {
+  Player, down, left, right, screen_after, staircase_seed, to_each_scene, up,
+}
+import ./playing/screen_text { advised, has_warning, listed, may_cost, not_all, offers }
 import ./replay { tick_length }
-
-const left = "\x1b[D"
-const right = "\x1b[C"
-const up = "\x1b[A"
-const down = "\x1b[B"
-
-// This seed's matinee asks for 5340, which can be begun on the first beat.
-const market_day_seed = 0
-
-// This one asks for 630, which takes two throws to lead into.
-const staircase_seed = 2
-
-type Player { game: Game, session: ui.Session }
-
-fn Player.new(seed: u32 = market_day_seed, size: (Int, Int) = (80, 24)) -> Player {
-  var game = Game.start(Book.new(), seed, random.new(0))
-  game.play((edit app) => app.go_back())
-  Player { game, session: ui.Session.new(size) }
-}
-
-fn Player.press(edit self, keys: Str) -> Frame {
-  @session.send_keys(keys)
-  @session.render((edit provider) => with ui.View = edit provider { show(edit @game) })
-}
-
-fn Player.wait(edit self, time: Duration) -> Frame {
-  for _ in 0..time.ms() / tick_length.ms() {
-    @session.advance(tick_length)
-    _ = @press("")
-  }
-
-  @press("")
-}
-
-fn screen_after(keys: Str, seed: u32 = market_day_seed) -> Text {
-  var player = Player.new(seed)
-  player.press(keys).text()
-}
 
 fn laid_after(keys: Str) -> List<Int> {
   var player = Player.new()
@@ -73,38 +37,6 @@ test "the arrows move among the safe cards, and Enter lays one" {
   expect laid_after("\r") == [3]
   expect laid_after("{right}\r") == [5]
   expect laid_after("{left}{right}{right}{left} ") == [3]
-}
-
-fn Player.highlighted(edit self) -> List<Card> {
-  cards_of(ui.highlighted_text(@press("")).words().list().join(""))
-}
-
-// Presses each digit in turn, and takes back those that were laid.
-fn Player.accepted(edit self) -> List<Card> {
-  var accepted = List<Card>()
-  before = @game.app.act
-  for card in 0..=9 {
-    _ = @press("{card}")
-    if @game.app.act.routine.cards() == before.routine.cards() + [card] {
-      accepted.push(card)
-      _ = @press("u")
-    }
-
-    expect @game.app.act == before
-  }
-
-  accepted
-}
-
-// Lays the safe card that `choice` picks, or takes one back if there's none.
-fn Player.play(edit self, choice: u8) {
-  safe = @game.app.act.safe_cards()
-  _ = @press(if safe.is_empty() { "u" } else { "{safe[choice % safe.size]}" })
-}
-
-fn Player.skip_to(edit self, billing: Billing) {
-  _ = @press("pn".repeat(Int(billing)))
-  expect @game.app.billing == billing
 }
 
 // The whole hand fits on a screen of 60 by 17.
@@ -211,14 +143,6 @@ test "a hint that's taken back and laid again, or asked for a beat sooner, is pa
   expect screen.contains("lay {cards}.") and screen.contains("Score -5")
 }
 
-// The cards that the screen gives after `label`, for each line that has it.
-fn offers(screen: Str, label: Str) -> List<Text> {
-  screen.lines().filter_map(line => {
-    rest = try line.cut_text(label).1
-    copy (try rest.words().first()).trim_suffix(".")
-  })
-}
-
 test "typing the cards of a hint or a ready request earns a Bravo" (
   seed: u32,
   billing: Billing,
@@ -307,13 +231,6 @@ test "the coach finds a way that needs a second route, or another request's card
   [cards] = offers(screen_after("{keys}h", u32(seed)), ", lay ") else panic("there's no hint")
   expect screen_after("{keys}{cards}", u32(seed)).contains("Bravo!")
 }
-
-const not_all = "The requests can't all be met from here."
-const may_cost = "may cost another request."
-
-fn has_warning(screen: Str) -> Bool { screen.contains(not_all) or screen.contains(may_cost) }
-
-fn advised(screen: Str) -> Text? { offers(screen, ", lay ").first() }
 
 // Presses h and lays what she advises, once for each request. Returns whether she gave a warning.
 fn Player.follow_the_coach(edit self) -> Bool {
@@ -478,8 +395,6 @@ test "the applause tells an unmet request from no trick at all" {
   expect screen_after("384900900{to_the_end}", staircase_seed).contains("a request went unmet.")
 }
 
-fn Player.copy_the_house(edit self) { _ = @press(board.digits(@game.app.house.routine.cards())) }
-
 test "a show has three acts, and ends with their points" (seed: u32) {
   var player = Player.new(seed), total = 0
   for billing in Billing.all {
@@ -566,12 +481,6 @@ test "asking for 80 by 24 hides neither the score, the hand nor the hint" {
   expect faces(screen).size == 10
   expect screen.lines().any(line => line.trim_end().ends_with("lay {cards}."))
 }
-
-// The rules, the cards, a replay, the curtain, each side's routine after it, an empty list, a list
-// with a show, a best's curtain, and the question about a show without a best and with one.
-const to_each_scene: List<Text> = [
-  "?", "", "pnpn5p", "pnpnpn", "pnpnpn2", "pnpnpn5", "b", "pnpnpnb", "pnpnpnbv", "pnbd", "pnpnpnbd",
-]
 
 test "every scene asks for 80 by 24 on just the screens that are smaller" {
   var player = Player.new(12)
@@ -704,13 +613,6 @@ test "the warning that it isn't saved hides neither the score, the hand nor the 
   shown = essentials(player.press("pn5840037037017h").text())
   player.game.note_save(has_worked: false)
   expect essentials(player.press("").text()) == shown
-}
-
-fn listed(screen: Str) -> List<Text> {
-  screen.lines()
-    .filter(line => line.contains("best") or line.contains(" against "))
-    .map(line => line.words().list().join(" "))
-    .filter(line => not line.starts_with("Show") and not line.contains("q quit"))
 }
 
 test "an empty book says so, and has nothing to play or view" {
