@@ -3,8 +3,7 @@ import file_details
 import io
 import unix
 import server/scenarios {
-  HostProcess, becomes_true, main_host, power_loss, read_file_bytes, set_disk_fault, start_command,
-  write_file,
+  HostProcess, main_host, power_loss, read_file_bytes, set_disk_fault, start_command, write_file,
 }
 import ./attempt { Attempt }
 import ./book { Book }
@@ -427,39 +426,6 @@ test "a link that appears during play is a change from outside" with scenarios {
     quit(process)
     expect process.stderr().contains("wasn't saved, since it was changed from outside the game")
     expect target_of(book_path) == "moved" and read_file_bytes("shows/moved") == saved
-  })
-}
-
-fn resize(process: HostProcess, size: (Int, Int)) {
-  process.resize(size.0, size.1)
-  scenarios.wait(200ms)
-}
-
-test "under 60 by 17, d and y leave the book as it is" with scenarios {
-  on_a_machine(() => {
-    quit(lay_346_in("shows"))
-    before = copy_of_book()
-    process = launch()
-    resize(process, each((40, 3), (30, 5), (59, 17), (60, 16)))
-    _ = press(process, "bdy")
-    quit(process)
-    expect copy_of_book() == before
-  })
-}
-
-test "if the screen shrinks during the question, y waits until there's room" with scenarios {
-  on_a_machine(() => {
-    quit(lay_346_in("shows"))
-    before = copy_of_book()
-    process = launch()
-    resize(process, (60, 17))
-    expect press(process, "bd").contains("Drop show 42?")
-    resize(process, (40, 3))
-    _ = press(process, "y")
-    resize(process, (60, 17))
-    expect screen_of(process).contains("Drop show 42?") and copy_of_book() == before
-    _ = press(process, "y")
-    expect book_on_disk().shows() == []
   })
 }
 

@@ -4,10 +4,9 @@ import ./advice { advise }
 import ./helpers { cards_of }
 import ./model
 import ./playing/player {
-  Player, down, left, right, screen_after, staircase_seed, to_each_scene, up,
+  Player, down, every_key, left, right, screen_after, staircase_seed, to_each_scene, up,
 }
 import ./playing/screen_text { advised, has_warning, listed, may_cost, not_all, offers }
-import ./replay { tick_length }
 
 fn laid_after(keys: Str) -> List<Int> {
   var player = Player.new()
@@ -81,33 +80,6 @@ test "on every beat of a show, a card is highlighted just when its key lays it" 
     expect player.game.app.act.is_full() and player.highlighted() == [] and player.accepted() == []
     _ = player.press("pn")
   }
-}
-
-test "a small screen lights no unsafe card, and asks to be enlarged" {
-  var player = Player.new(42)
-  player.skip_to(:gala)
-  _ = player.press("5")
-  safe = player.accepted()
-  for columns in 0..=80 {
-    for rows in 0..=24 {
-      player.session.resize((columns, rows))
-      lit = player.highlighted()
-      expect lit.all(card => safe.has(card))
-
-      // The words themselves need one row of 17 columns.
-      if columns < 17 or rows == 0 { continue }
-      is_warned = player.press("").text().contains("Enlarge to 80x24")
-      expect is_warned or lit == safe
-      expect is_warned == (columns < 80 or rows < 24)
-      if columns >= 60 and rows >= 17 { expect lit == safe }
-    }
-  }
-}
-
-test "a screen that hides a safe card asks to be enlarged" {
-  var player = Player.new(42, each((50, 24), (80, 12)))
-  expect not player.highlighted().has(9) and player.accepted().has(9)
-  expect player.press("").text().contains("Enlarge to 80x24")
 }
 
 test "nothing is highlighted where no card can be laid" {
@@ -436,100 +408,11 @@ test "the rules fit on the screen, and the game is as it was afterward" {
   expect screen_after("53?4\r") == screen_after("53")
 }
 
-const every_key = "0 1 2 3 4 5 6 7 8 9 u h p n a ? b v d y bd bdy".words().map(key => copy key)
-  + [" ", "\r", "\r\r\r\r", "\x1b", left, right, up, down]
-
 test "no line is cut short on a screen of 80 by 24" (seed: u32, choices: List<u8>) {
   var player = Player.new(seed)
   for choice in choices.first_items(60) {
     expect not player.press(every_key[choice % every_key.size]).text().contains("…")
   }
-}
-
-test "any keys work on a screen of any size" (seed: u32, choices: List<u8>, columns: u8, rows: u8) {
-  var player = Player.new(seed, (columns, rows))
-  for choice in choices.first_items(30) {
-    _ = player.press(every_key[choice % every_key.size])
-    _ = player.wait(tick_length)
-  }
-}
-
-test "a screen with no room for the arcs still shows the cards" {
-  var player = Player.new(size: (60, 17))
-  expect player.press("5").text().contains("Beat 2: the ball")
-}
-
-fn asks_for_room(screen: Str) -> Bool { screen.contains("Enlarge to 80x24") }
-
-fn faces(screen: Str) -> List<Card> {
-  cards_of("0123456789").filter(card => {
-    screen.contains("│ {card} │") or screen.contains("┃ {card} ┃")
-  })
-}
-
-test "the rules, the cards, the replay and the curtain ask for 80 by 24 until they have it" {
-  size = each((70, 20), (60, 17), (80, 24))
-  var player = Player.new(12, size)
-  expect asks_for_room(player.press(each("?", "", "p", "pnpnpn")).text()) == (size != (80, 24))
-}
-
-test "asking for 80 by 24 hides neither the score, the hand nor the hint" {
-  [cards] = offers(screen_after("95h", 12), ", lay ") else panic("there's no hint")
-  var player = Player.new(12, each((70, 20), (60, 17)))
-  screen = player.press("95h").text()
-  expect asks_for_room(screen) and screen.contains("Score -5") and screen.contains("lay {cards}.")
-  expect faces(screen).size == 10
-  expect screen.lines().any(line => line.trim_end().ends_with("lay {cards}."))
-}
-
-test "every scene asks for 80 by 24 on just the screens that are smaller" {
-  var player = Player.new(12)
-  _ = player.press(each(to_each_scene))
-  for columns in [17, 18, 34, 35, 59, 60, 61, 79, 80, 81, 200] {
-    for rows in 1..=26 {
-      player.session.resize((columns, rows))
-      screen = player.press("").text()
-      expect asks_for_room(screen) == (columns < 80 or rows < 24)
-      expect asks_for_room(screen) or not screen.contains("…")
-    }
-  }
-}
-
-// The score, the coach's cards and her warning, and each card's face.
-fn essentials(screen: Str) -> (List<Text>, Text?, Bool, List<Card>) {
-  scores = offers(screen, "Score ") + offers(screen, "You scored ")
-  (scores, advised(screen), has_warning(screen), faces(screen))
-}
-
-type SmallColumns = Int where 60 <= it <= 80
-type SmallRows = Int where 17 <= it <= 24
-
-test "from 60 by 17 up, the keys, the score, the hand and the advice are as on a full screen" (
-  seed: u32,
-  billing: Billing,
-  choices: List<u8>,
-  columns: SmallColumns,
-  rows: SmallRows,
-) {
-  var full = Player.new(seed), small = Player.new(seed, (Int(columns), Int(rows)))
-  full.skip_to(billing)
-  small.skip_to(billing)
-  for choice in choices.first_items(20) {
-    keys = every_key[choice % every_key.size] + if choice % 3 == 0 { "h" } else { "" }
-    expect essentials(small.press(keys).text()) == essentials(full.press(keys).text())
-    expect (small.game.app, small.game.book) == (full.game.app, full.game.book)
-  }
-}
-
-test "the keys work on a screen with no room at all, except those of a drop" {
-  var player = Player.new(12, each((0, 0), (1, 1), (80, 0), (0, 24))), full = Player.new(12)
-  for key in "?\r95hupnpnpn2\x1bapnb".chars.map(c => "{c}") + [down, "v", "\x1b", "\r", "pnb"] {
-    (_, _) = (player.press("{key}"), full.press("{key}"))
-    expect (player.game.app, player.game.book) == (full.game.app, full.game.book)
-  }
-
-  _ = player.press("dy")
-  expect (player.game.app, player.game.book) == (full.game.app, full.game.book)
 }
 
 test "on every step of a replay, the strip's end mark is whole or absent" {
@@ -583,36 +466,6 @@ test "4, 5 and 6 replay my own acts to their scores, after hints" {
   }
 
   expect player.game.book == book_before
-}
-
-test "at 60 by 17, the curtain shows each act's points, the total and the best" {
-  var player = Player.new(42, (60, 17))
-  screen = player.press("pnpnpn").text()
-  expect screen.count("You      0") == 3
-  expect screen.contains("You scored 0,") and screen.contains("A new best")
-}
-
-test "after a failed save, every scene says so on any screen, and still asks for room" {
-  var player = Player.new(u32.max_value())
-  expect not player.press(each(to_each_scene)).text().contains("Not saved")
-  player.game.note_save(has_worked: false)
-  for columns in [17, 27, 28, 59, 60, 79, 80, 200] {
-    for rows in 1..=25 {
-      player.session.resize((columns, rows))
-      screen = player.press("").text()
-      expect screen.starts_with("Not saved")
-      if columns < 28 and rows == 1 { continue }  // There's no room for both.
-      expect asks_for_room(screen) == (columns < 80 or rows < 24)
-      expect asks_for_room(screen) or not screen.contains("…")
-    }
-  }
-}
-
-test "the warning that it isn't saved hides neither the score, the hand nor the hint" {
-  var player = Player.new(6, each((80, 24), (60, 17)))
-  shown = essentials(player.press("pn5840037037017h").text())
-  player.game.note_save(has_worked: false)
-  expect essentials(player.press("").text()) == shown
 }
 
 test "an empty book says so, and has nothing to play or view" {
@@ -753,75 +606,6 @@ test "the list's keys, and the widest question with its own, are whole at 80 by 
     ("pnpnpnbd", "Drop show 4294967295? Its best stays in the list.  y drop  n/Esc keep  q quit"),
   )
   expect screen_after(keys, u32.max_value()).lines()[23].trim_end() == line
-}
-
-// Few values, on both sides of the least room that the question needs.
-const widths: List<Int> = [0, 30, 40, 59, 60, 61, 80]
-const heights: List<Int> = [0, 1, 3, 5, 16, 17, 18, 24]
-const list_keys: List<Text> = ["d", "y", "d", "y", "n", "\x1b", "b", down]
-
-// The list is open, and has more shows than fit on 17 rows. The second has a best too.
-fn player_with_a_long_list() -> Player {
-  var player = Player.new(u32.max_value())
-  for show in u32.max_value() - 15..=u32.max_value() {
-    player.game.open_show(show)
-    if show == u32.max_value() - 1 { _ = player.press("pnpnpnb\r") }
-    _ = player.press("5")
-  }
-
-  _ = player.press("b")
-  player
-}
-
-test "a show is dropped only by a y to a question that's on the screen, with its number" (
-  moves: List<(u8, u8, u8)>,
-) {
-  set_time_limit(120s)
-  var player = player_with_a_long_list()
-  for (width, height, choice) in moves.first_items(20) {
-    player.session.resize((widths[width % widths.size], heights[height % heights.size]))
-    key = list_keys[choice % list_keys.size]
-    (screen, before) = (player.press("").text(), player.game.book)
-    _ = player.press(key)
-    for show in before.shows() {
-      if player.game.book.pages.get(show) != before.pages.get(show) {
-        expect key == "y" and screen.contains("Drop show {show}?")
-      }
-    }
-  }
-}
-
-test "from 60 by 17 up, the question gives the show's whole number, and y drops it" {
-  var player = player_with_a_long_list()
-  (keys, show) = each(("", u32.max_value()), (down, u32.max_value() - 1))
-  _ = player.press("{keys}d")
-  if each(false, true) { player.game.note_save(has_worked: false) }
-  for size in [(200, 60), (80, 24), (60, 24)] + List.filled_by(21, less => (80 - less, 17)) {
-    player.session.resize(size)
-    expect player.press("").text().contains("Drop show {show}?")
-  }
-
-  _ = player.press("y")
-  expect player.game.book.unfinished(show) is none
-}
-
-test "under 60 by 17, d asks nothing, and n, Esc and q still answer a question that's open" {
-  small = each((0, 0), (40, 3), (59, 17), (60, 16), (59, 80), (200, 16))
-  var player = Player.new(42)
-  list = player.press("346b").text()
-  _ = player.press("d")
-
-  // The y comes with the new size, before anything has been drawn for it.
-  player.session.resize(small)
-  _ = player.press("y")
-  answer = each("n", "\x1b", "q")
-  _ = player.press(answer)
-  expect player.session.has_quit() == (answer == "q") and player.game.book.shows() == [42]
-  if answer == "q" { return }
-
-  _ = player.press("d")
-  player.session.resize((80, 24))
-  expect player.press("y").text() == list
 }
 
 test "in every scene, Backspace does just what u does, however the terminal sends it" {

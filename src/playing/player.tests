@@ -90,3 +90,6 @@ pub fn screen_after(keys: Str, seed: u32 = market_day_seed) -> Text {
   var player = Player.new(seed)
   player.press(keys).text()
 }
+
+pub const every_key = "0 1 2 3 4 5 6 7 8 9 u h p n a ? b v d y bd bdy".words().map(key => copy key)
+  + [" ", "\r", "\r\r\r\r", "\x1b", left, right, up, down]
