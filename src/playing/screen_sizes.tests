@@ -55,7 +55,7 @@ fn resize(process: HostProcess, size: (Int, Int)) {
 test "every scene asks for 80 by 24 on just the screens that are smaller" {
   var player = Player.new(12)
   _ = player.press(each(to_each_scene))
-  for columns in [17, 18, 34, 35, 59, 60, 61, 79, 80, 81, 200] {
+  for columns in [17, 18, 34, 35, 59, 60, 61, 70, 79, 80, 81, 200] {
     for rows in 1..=26 {
       player.session.resize((columns, rows))
       screen = player.press("").text()
@@ -81,18 +81,6 @@ test "after a failed save, every scene says so on any screen, and still asks for
   }
 }
 
-test "the rules, the cards, the replay and the curtain ask for 80 by 24 until they have it" {
-  size = each((70, 20), (60, 17), (80, 24))
-  var player = Player.new(12, size)
-  expect asks_for_room(player.press(each("?", "", "p", "pnpnpn")).text()) == (size != (80, 24))
-}
-
-test "a screen that hides a safe card asks to be enlarged" {
-  var player = Player.new(42, each((50, 24), (80, 12)))
-  expect not player.highlighted().has(9) and player.accepted().has(9)
-  expect player.press("").text().contains("Enlarge to 80x24")
-}
-
 test "a small screen lights no unsafe card, and asks to be enlarged" {
   var player = Player.new(42)
   player.skip_to(:gala)
@@ -106,7 +94,7 @@ test "a small screen lights no unsafe card, and asks to be enlarged" {
 
       // The words themselves need one row of 17 columns.
       if columns < 17 or rows == 0 { continue }
-      is_warned = player.press("").text().contains("Enlarge to 80x24")
+      is_warned = asks_for_room(player.press("").text())
       expect is_warned or lit == safe
       expect is_warned == (columns < 80 or rows < 24)
       if columns >= 60 and rows >= 17 { expect lit == safe }
