@@ -3,7 +3,7 @@ import file_details
 import io
 import unix
 import server/scenarios {
-  HostProcess, main_host, power_loss, read_file_bytes, set_disk_fault, start_command, write_file,
+  main_host, power_loss, read_file_bytes, set_disk_fault, start_command, write_file,
 }
 import ./attempt { Attempt }
 import ./book { Book }
@@ -241,104 +241,6 @@ test "a panic while saving is a failed save, and doesn't undo the card" with sce
     expect not press(process, "6").contains("Not saved")
     quit(process)
     expect strip_of(play_and_quit("", "")) == "346"
-  })
-}
-
-fn ask_about_the_second_of_three() -> HostProcess {
-  (_, _) = (play_and_quit("42", "\r346"), play_and_quit("43", "\r53"))
-  process = launch("12")
-  expect numbers_listed(press(process, "\r95b")) == ">12 43 42"
-  expect press(process, "{down}d").contains("Drop show 43?")
-  process
-}
-
-test "d and y drop the chosen show, and choose the line below or else the last" with scenarios {
-  on_a_machine(() => {
-    process = ask_about_the_second_of_three()
-    expect numbers_listed(press(process, "y")) == "12 >42"
-    expect numbers_listed(press(process, "dy")) == ">12"
-    screen = press(process, "\x1b")
-    expect screen.starts_with("Show 12 ") and strip_of(screen) == "95"
-  })
-}
-
-test "nothing is dropped until I've answered y" with scenarios {
-  on_a_machine(() => {
-    process = ask_about_the_second_of_three()
-    list = press(process, "n")
-    expect numbers_listed(list) == "12 >43 42" and not list.contains("Drop show")
-    for keys in ["d\x1b", "y"] { expect press(process, keys) == list }
-    expect press(process, "d{down}\rd").contains("Drop show 43?")
-    (key, exit_code) = each(("q", 0), ("\x03", 130))
-    process.type_text(key)
-    expect process.wait_for_exit(1s) == exit_code
-    again = launch("43")
-    expect strip_of(screen_of(again)) == "53" and numbers_listed(press(again, "b")) == ">12 43 42"
-  })
-}
-
-test "a drop outlasts a kill" with scenarios {
-  on_a_machine(() => {
-    _ = play_and_quit("42", "\r346")
-    process = launch("43")
-    expect numbers_listed(press(process, "\r53bdy")) == ">42"
-    process.signal(:kill)
-    screen = play_and_quit("", "")
-    expect screen.starts_with("Show 42 ") and strip_of(screen) == "346"
-    again = launch("43")
-    expect screen_of(again).starts_with("The Foot Juggler's Cards")
-    expect strip_of(press(again, "\r")) == ""
-  })
-}
-
-test "a book whose only show was dropped opens empty" with scenarios {
-  on_a_machine(() => {
-    _ = play_and_quit("42", "\r34uubdy")
-    expect play_and_quit("", "\rb").contains("The scrapbook is empty.")
-  })
-}
-
-test "after a show with a best is dropped, the game has the best and doesn't go on" with scenarios {
-  on_a_machine(() => {
-    _ = play_and_quit("43", "\r53")
-    _ = play_and_quit("42", "\r34630630pnpnpnb\r34bdy")
-    expect play_and_quit("", "").starts_with("Show 43 ")
-    expect book_on_disk().best(42)?.total == 43
-  })
-}
-
-test "a drop that isn't saved says so, and a later save has it" with scenarios {
-  on_a_machine(() => {
-    _ = play_and_quit("42", "\r346")
-    process = launch("43")
-    _ = press(process, "\r53")
-    set_disk_fault(each(scenarios.DiskFault.full, :error))
-    list = press(process, "bdy")
-    expect numbers_listed(list) == ">42" and list.contains("Not saved")
-    set_disk_fault(:ok)
-    expect not press(process, "\r3").contains("Not saved")
-    quit(process)
-    again = launch()
-    expect screen_of(again).starts_with("Show 42 ") and strip_of(screen_of(again)) == "3463"
-    expect numbers_listed(press(again, "b")) == ">42"
-  })
-}
-
-test "whatever fails, a drop that I saw saved stays, and no other show changes" with scenarios {
-  on_a_machine(() => {
-    _ = play_and_quit("42", "\r34630630pnpnpnb\rh346")
-    other = book_on_disk().pages.get(42)
-    process = launch("43")
-    _ = press(process, "\r53bd")
-    screen = simulate(() => press(process, "y"))
-    process.signal(:kill)
-    power_loss()
-    book = book_on_disk()
-    expect book.pages.get(42) == other
-    if book.pages.has(43) {
-      expect book.unfinished(43) == Attempt { cards: [5, 3] }
-      expect screen.contains("Not saved") or numbers_listed(screen) != ">42"
-    }
   })
 }
 

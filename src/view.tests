@@ -301,59 +301,6 @@ test "the widest line of the list is whole at 80 by 24" {
   expect not screen.contains("…")
 }
 
-test "dropping the show that I'm playing throws away its cards and its hints" {
-  var player = Player.new(12)
-  expect player.press("95h").text().contains("Score -5")
-  empty = player.press("bdy").text()
-  expect empty.contains("The scrapbook is empty.") and player.press("d").text() == empty
-  expect player.press("\x1b").text() == screen_after("", 12)
-  expect player.press("b").text() == empty
-  _ = player.press("\x1b")
-  screen = player.press("95").text()
-  expect advised(screen) is none and screen.contains("Score 0")
-  expect listed(player.press("b").text()) == ["> 12 no best unfinished: act 1, 2 cards"]
-}
-
-test "dropping the show that I'm playing throws away its ended acts" {
-  var player = Player.new(42)
-  screen = player.press("34630630pn358bdy\x1b").text()
-  expect screen == screen_after("", 42) and screen.contains("House 77")
-  expect player.press("pnpnpn").text().contains("You scored 0,")
-}
-
-test "a show with a best loses only its unfinished attempt, as the question says" {
-  var player = Player.new(42)
-  asked = player.press("34630630pnpnpn{each("", "b\rh7pn")}bd").text()
-  expect asked.contains("Drop show 42? Its best stays in the list.")
-  expect listed(player.press("y").text()) == ["> 42 43 against 366, 1 of 6 requests"]
-  expect player.press("v").text().contains("You     43   34630630\n")
-  expect player.press("b\x1b").text() == screen_after("", 42)
-  expect player.press("pnpnpn").text().contains("Your best of 43 stands.")
-}
-
-const wheel_up = "\x1b[<64;5;5M"
-const wheel_down = "\x1b[<65;5;5M"
-const click = "\x1b[<0;5;5M\x1b[<0;5;5m"
-
-// Page Up, Page Down, Home and End.
-const paging_keys: List<Text> = ["\x1b[5~", "\x1b[6~", "\x1b[H", "\x1b[F"]
-
-test "until I answer, other keys and the mouse do nothing, even in a list that has scrolled" {
-  var player = Player.new(0)
-  list = player.press("{"pnbn".repeat(50)}b{down.repeat(30)}{up.repeat(each(0, 5))}").text()
-  asked = player.press("d").text()
-  expect listed(asked) == listed(list)
-  for keys in paging_keys
-      + [up, down, wheel_up, wheel_down, click, "\r", "\t", " ", "Y", "dvbauhp5?"] {
-    expect player.press(keys).text() == asked
-  }
-
-  expect player.press(each("n", "\x1b")).text() == list
-  for keys in [down, wheel_down, click] {
-    expect player.press("").text() != player.press(keys).text()
-  }
-}
-
 test "the list's keys, and the widest question with its own, are whole at 80 by 24" {
   (keys, line) = each(
     ("pnb", "↑↓ choose  Enter play  v view its best  d drop  n new show  Esc back  q quit"),

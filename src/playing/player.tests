@@ -15,6 +15,10 @@ pub const left = "\x1b[D"
 pub const right = "\x1b[C"
 pub const up = "\x1b[A"
 pub const down = "\x1b[B"
+pub const page_up = "\x1b[5~"
+pub const page_down = "\x1b[6~"
+pub const home = "\x1b[H"
+pub const end = "\x1b[F"
 
 // This seed's matinee asks for 5340, which can be begun on the first beat.
 pub const market_day_seed = 0
