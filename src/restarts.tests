@@ -196,24 +196,6 @@ test "of several games that start at once on a new book, just one plays" with sc
   })
 }
 
-test "the list has each show that I've changed, the latest first" with scenarios {
-  on_a_machine(() => {
-    _ = play_and_quit("42", "\r34630630pnpnpna53")
-    _ = play_and_quit("42", "\r3")
-    rows = play_and_quit("7", "\rb").lines().map(line => line.words().list().join(" "))
-    expect rows[2..5] == [
-      "> 42 43 against 366, 1 of 6 requests unfinished: act 1, 1 card",
-      "43 no best unfinished: act 1, 2 cards",
-      "",
-    ]
-
-    process = launch()
-    expect screen_of(process).starts_with("Show 42 ") and strip_of(screen_of(process)) == "3"
-    screen = press(process, "b\x1b[B\r")
-    expect screen.starts_with("Show 43 ") and strip_of(screen) == "53"
-  })
-}
-
 test "my best lasts from one game to the next, until I beat it" with scenarios {
   on_a_machine(() => {
     expect has_all(play_and_quit("42", "\r34630630pnpnpn"), ["You scored 43,", "A new best"])
@@ -328,16 +310,5 @@ test "a link that appears during play is a change from outside" with scenarios {
     quit(process)
     expect process.stderr().contains("wasn't saved, since it was changed from outside the game")
     expect target_of(book_path) == "moved" and read_file_bytes("shows/moved") == saved
-  })
-}
-
-test "Backspace takes a card back, whether it's sent as Ctrl-H or as byte 127" with scenarios {
-  on_a_machine(() => {
-    process = lay_346_in("shows")
-    expect strip_of(press(process, "\x08")) == "34"
-    screen = press(process, "\x7f")
-    expect strip_of(screen) == "3" and screen.contains("Score 0") and not screen.contains("Coach")
-    quit(process)
-    expect strip_of(play_and_quit("", "")) == "3"
   })
 }

@@ -1,0 +1,123 @@
+// The card table: laying cards, taking them back, and which are lit.
+import server/scenarios
+import ../helpers { cards_of }
+import ../repertoire { Billing }
+import ./machine { lay_346_in, on_a_machine, play_and_quit, press, quit }
+import ./player { Player, left, right, screen_after, to_each_scene }
+import ./screen_text { strip_of }
+
+// The whole hand fits on a screen of 60 by 17.
+type Columns = Int where 60 <= it <= 250
+type Rows = Int where 17 <= it <= 80
+
+fn laid_after(keys: Str) -> List<Int> {
+  var player = Player.new()
+  _ = player.press(keys)
+  player.game.app.act.routine.cards().map(card => Int(card))
+}
+
+// Laying and taking back
+
+test "a digit lays its card, and u or Backspace takes it back" {
+  expect screen_after("").contains("Beat 1: the barrel is on her left foot. Odd cards only.")
+  expect screen_after("534").contains("Beat 4: nothing lands, so she rests.")
+  expect laid_after("5340u\x7f") == [5, 3]
+}
+
+test "an unsafe card stays in the hand, and the screen says why until the next key" {
+  expect laid_after("54") == [5]
+  expect screen_after("54").contains("A 4 would land on beat 6, and so does the barrel.")
+  expect screen_after("4").contains("A 4 would bring the barrel back to the same foot.")
+  expect screen_after("533").contains("The table needs a flight of 4 or more.")
+  expect not screen_after("45").contains("A 4 would")
+}
+
+test "an 8 is refused in good English" {
+  expect screen_after("8", 42).contains("An 8 would bring the barrel back")
+}
+
+test "the arrows move among the safe cards, and Enter lays one" {
+  expect laid_after("\r") == [3]
+  expect laid_after("{right}\r") == [5]
+  expect laid_after("{left}{right}{right}{left} ") == [3]
+}
+
+test "in every scene, Backspace does just what u does, however the terminal sends it" {
+  keys = each(to_each_scene + ["346", "95h", "346b", "346bd"])
+  var player = Player.new(12), with_u = Player.new(12)
+  (_, _) = (player.press(keys), with_u.press(keys))
+  expect player.press(each("\x7f", "\x08")).text() == with_u.press("u").text()
+  expect (player.game.app, player.game.book) == (with_u.game.app, with_u.game.book)
+}
+
+test "Backspace takes a card back, whether it's sent as Ctrl-H or as byte 127" with scenarios {
+  on_a_machine(() => {
+    process = lay_346_in("shows")
+    expect strip_of(press(process, "\x08")) == "34"
+    screen = press(process, "\x7f")
+    expect strip_of(screen) == "3" and screen.contains("Score 0") and not screen.contains("Coach")
+    quit(process)
+    expect strip_of(play_and_quit("", "")) == "3"
+  })
+}
+
+// The lit cards
+
+test "the highlighted cards are just those that the game accepts" (
+  seed: u32,
+  choices: List<u8>,
+  columns: Columns,
+  rows: Rows,
+) {
+  var player = Player.new(seed)
+  player.skip_to(each(Billing.all))
+  for choice in choices.first_items(40) {
+    accepted = cards_of("0123456789").filter(card => {
+      var trial = copy player.game.app
+      trial.lay(card)
+      trial.act.routine.beat() > player.game.app.act.routine.beat()
+    })
+
+    for size in [(Int(columns), Int(rows)), (80, 24)] {
+      player.session.resize(size)
+      expect player.highlighted() == accepted
+    }
+
+    player.play(choice)
+  }
+}
+
+test "on every beat of a show, a card is highlighted just when its key lays it" {
+  var player = Player.new(42, each((60, 17), (80, 24), (200, 60)))
+  for billing in Billing.all {
+    expect player.game.app.billing == billing
+    for card in player.game.app.house.routine.cards() {
+      expect player.highlighted() == player.accepted()
+      _ = player.press("h{right}")
+      expect player.highlighted() == player.game.app.act.safe_cards()
+      _ = player.press("{card}")
+    }
+
+    expect player.game.app.act.is_full() and player.highlighted() == [] and player.accepted() == []
+    _ = player.press("pn")
+  }
+}
+
+test "nothing is highlighted where no card can be laid" {
+  var player = Player.new()
+  _ = player.press(each("5?", "5p", "pnpnpn", "pnpnpn3"))
+  expect player.highlighted() == [] and player.accepted() == []
+}
+
+// The rest of the table
+
+test "at 80 by 24, the cards' top line gives the show's number" {
+  top = screen_after("pn", u32.max_value()).lines()[0]
+  expect top.starts_with("Show 4294967295  Act 2 of 3: The Evening House")
+}
+
+test "the rules fit on the screen, and the game is as it was afterward" {
+  page = screen_after("53?")
+  expect page.contains("The table needs a long flight") and page.contains("its score.")
+  expect screen_after("53?4\r") == screen_after("53")
+}
