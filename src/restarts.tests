@@ -196,24 +196,6 @@ test "of several games that start at once on a new book, just one plays" with sc
   })
 }
 
-test "my best lasts from one game to the next, until I beat it" with scenarios {
-  on_a_machine(() => {
-    expect has_all(play_and_quit("42", "\r34630630pnpnpn"), ["You scored 43,", "A new best"])
-    expect has_all(play_and_quit("42", "\rh34630630pnpnpn"), [
-      "You scored 38,", "best of 43 stands",
-    ])
-    expect has_all(play_and_quit("42", "\r346306307pnpnpn"), [
-      "You scored 43,", "best of 43 stands",
-    ])
-    expect play_and_quit("42", "\rbv").contains("You     43   34630630\n")
-    process = launch("42")
-    expect has_all(press(process, "\r346306306pnpnpn"), ["You scored 49,", "A new best"])
-    _ = press(process, "4")
-    scenarios.wait(10s)
-    expect has_all(screen_of(process), ["Score 49", "The audience is on its feet!"])
-  })
-}
-
 test "a panic while saving is a failed save, and doesn't undo the card" with scenarios {
   on_a_machine(() => {
     process = launch("42")

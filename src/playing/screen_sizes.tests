@@ -1,4 +1,4 @@
-// What each screen shows, and which keys work, at sizes other than 80 by 24.
+// What each screen shows, and which keys work, at 80 by 24 and at other sizes.
 import server/scenarios { HostProcess }
 import ../helpers { cards_of }
 import ../repertoire { Billing }
@@ -48,6 +48,15 @@ fn player_with_a_long_list() -> Player {
 fn resize(process: HostProcess, size: (Int, Int)) {
   process.resize(size.0, size.1)
   scenarios.wait(200ms)
+}
+
+// The full size
+
+test "no line is cut short on a screen of 80 by 24" (seed: u32, choices: List<u8>) {
+  var player = Player.new(seed)
+  for choice in choices.first_items(60) {
+    expect not player.press(every_key[choice % every_key.size]).text().contains("…")
+  }
 }
 
 // Asking for room
