@@ -1,43 +1,8 @@
-// These tests run the real main many times over, on one simulated machine.
+// Playing on a disk that's full, failing or slow.
 import unix
 import server/scenarios { power_loss, set_disk_fault }
-import ./playing/machine {
-  book_on_disk, launch, on_a_machine, play_and_quit, press, quit, screen_of,
-}
-import ./playing/screen_text { has_all, strip_of }
-
-test "with no number, the game goes on where I left it" with scenarios {
-  on_a_machine(() => {
-    left_at = play_and_quit("42", "\r34630630pn358")
-    process = launch()
-    screen = screen_of(process)
-    expect screen == left_at and strip_of(screen) == "358"
-    expect has_all(screen, ["Show 42", "Act 2 of 3", "Score 0", "8130 Steeple", "ready: 1308130"])
-    emptied = press(process, "uuu")
-    expect strip_of(emptied) == "" and press(process, "u") == emptied
-    expect press(process, "pnpn").contains("You     43   34630630")
-  })
-}
-
-test "a hint outlasts a kill, and is never paid for twice" with scenarios {
-  on_a_machine(() => {
-    first = launch("12")
-    _ = press(first, "\r95h9")
-    first.signal(:kill)
-    second = launch("12")
-    expect has_all(screen_of(second), ["Score -5", "lay 0002061360360."])
-    expect strip_of(press(second, "uuu")) == ""
-    quit(second)
-    expect has_all(play_and_quit("", "95h"), ["Score -5", "lay 90002061360360."])
-  })
-}
-
-test "a hint comes back with its warning" with scenarios {
-  on_a_machine(() => {
-    _ = play_and_quit("6", "\rpn5840037037017h4")
-    expect has_all(play_and_quit("", ""), ["Score 15", "lay 0074017401.", "can't all be met from"])
-  })
-}
+import ./machine { book_on_disk, launch, on_a_machine, play_and_quit, press, quit, screen_of }
+import ./screen_text { strip_of }
 
 test "play goes on when saving fails, and a later save has all of it" with scenarios {
   on_a_machine(() => {
@@ -66,6 +31,33 @@ test "after a failed save, the game tries once more as it ends" with scenarios {
     expect process.stderr().contains("the scrapbook in shows wasn't saved") == not has_room
     set_disk_fault(:ok)
     expect strip_of(play_and_quit("", "")) == if has_room { "346" } else { "34" }
+  })
+}
+
+test "a panic while saving is a failed save, and doesn't undo the card" with scenarios {
+  on_a_machine(() => {
+    process = launch("42")
+    _ = press(process, "\r3")
+    screen = simulate(replay: "task_panic(Disk.publish, 1)", () => press(process, "4"))
+    expect strip_of(screen) == "34" and screen.contains("Not saved")
+    expect not press(process, "6").contains("Not saved")
+    quit(process)
+    expect strip_of(play_and_quit("", "")) == "346"
+  })
+}
+
+test "on a slow disk, a card isn't shown until it has been saved" with scenarios {
+  on_a_machine(() => {
+    process = launch("42")
+    _ = press(process, "\r3")
+    set_disk_fault(:slow(1s))
+    process.type_text("4")
+    scenarios.wait(each(500ms, 1500ms))
+    expect strip_of(screen_of(process)) == "3"
+    process.signal(each(unix.SignalKind.kill, :term))
+    expect process.wait_for_exit(10s) is not none
+    set_disk_fault(:ok)
+    expect ["3", "34"].has(strip_of(play_and_quit("", "")))
   })
 }
 
@@ -105,32 +97,5 @@ test "whatever fails at the curtain, the book has the attempt or its new best" w
     expect book.best(42)?.total == if is_finished { 49 } else { 43 }
     expect is_finished or screen.contains("Not saved") or not screen.contains("A new best")
     expect play_and_quit("42", "\rpnpnpn").contains("best")
-  })
-}
-
-test "on a slow disk, a card isn't shown until it has been saved" with scenarios {
-  on_a_machine(() => {
-    process = launch("42")
-    _ = press(process, "\r3")
-    set_disk_fault(:slow(1s))
-    process.type_text("4")
-    scenarios.wait(each(500ms, 1500ms))
-    expect strip_of(screen_of(process)) == "3"
-    process.signal(each(unix.SignalKind.kill, :term))
-    expect process.wait_for_exit(10s) is not none
-    set_disk_fault(:ok)
-    expect ["3", "34"].has(strip_of(play_and_quit("", "")))
-  })
-}
-
-test "a panic while saving is a failed save, and doesn't undo the card" with scenarios {
-  on_a_machine(() => {
-    process = launch("42")
-    _ = press(process, "\r3")
-    screen = simulate(replay: "task_panic(Disk.publish, 1)", () => press(process, "4"))
-    expect strip_of(screen) == "34" and screen.contains("Not saved")
-    expect not press(process, "6").contains("Not saved")
-    quit(process)
-    expect strip_of(play_and_quit("", "")) == "346"
   })
 }
