@@ -5,8 +5,7 @@ import ./model
 import ./repertoire { Billing }
 
 fn act_in(show: u32, billing: Billing, laid: Str) -> Act {
-  var rng = random.stream(show, Int(billing))
-  dealer.deal(billing, edit rng).act.after(cards_of(laid)) else panic("{laid} can't be laid")
+  dealer.deal_in_show(show, billing).act.after(cards_of(laid)) else panic("{laid} can't be laid")
 }
 
 test "at her limit she gives the nearest way and a warning, and never says that all is lost" {

@@ -1,6 +1,5 @@
 // The state of the game, and what the player can do to it. This module knows nothing about the
 // screen.
-import random
 import ./act { Act, Refusal, follows, is_playable }
 import ./advice { Advice, Warning, advise, ready_ways }
 import ./attempt { Attempt, Bow, Hint }
@@ -52,8 +51,7 @@ pub type App {
 pub fn App.new(seed: u32) -> App { App.opening(seed, :matinee, []) }
 
 fn App.opening(seed: u32, billing: Billing, take outcomes: List<Outcome>) -> App {
-  var rng = random.stream(seed, Int(billing))
-  deal = dealer.deal(billing, edit rng)
+  deal = dealer.deal_in_show(seed, billing)
   App { seed, outcomes, billing, act: deal.act, house: deal.house }
 }
 

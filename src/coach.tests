@@ -1,7 +1,6 @@
 import random { Rng }
-import ./act { Hand }
 import ./dealer
-import ./helpers { act_of, cards_of, routine_from, trick_of }
+import ./helpers { act_of, cards_of, hand_of, routine_from, trick_of }
 import ./repertoire { Billing }
 
 const plenty = "123456789".repeat(8)
@@ -34,9 +33,8 @@ test "there's no way once every request is met, or without the cards" {
 
 test "a way can always be laid, and meets its request" (choices: List<u8>, hand: [u8; 10]) {
   laid = routine_from(choices.first_items(20)).cards()
-  var dealt: Hand = [0; 10]
-  for card, count in hand { dealt[card] = count % 5 }
-  for card in laid { dealt[card] += 1 }
+  var dealt = hand_of(laid)
+  for card, count in hand { dealt[card] += count % 5 }
   requests = ["630", "7401", "51", "55500"].map(digits => trick_of(digits))
   act = Act.new(30, dealt, requests).after(laid) else panic("the routine can't be laid")
   way = find_way(act) else return
@@ -134,10 +132,8 @@ test "on any beat of a routine that meets a request, the coach finds a way" (
   lead_in = routine_from(choices.first_items(16)).cards()
   rehearsal = Act.new(40, [99; 10], [requests[0]]).after(lead_in) else panic("it can't be laid")
   cards = lead_in + (find_way(rehearsal)?.cards else [])
-  var hand: Hand = [0; 10]
-  for card in cards { hand[card] += 1 }
 
-  var act = Act.new(cards.size, hand, requests)
+  var act = Act.new(cards.size, hand_of(cards), requests)
   for card in cards {
     if not Score.of(act).has(requests[0]) { expect find_way(act) is not none }
     act.lay(card)
@@ -227,8 +223,7 @@ fn twice_round(tricks: [Trick]) -> List<Card> {
 fn tight_act(billing: Billing, edit rng: Rng) -> Act {
   requests = rng.sample(billing.favorites(), billing.request_count)
   laid = routine_from(List.filled_by(rng.below(8), _ => u8(rng.below(256)))).cards()
-  var hand: Hand = [0; 10]
-  for card in laid + twice_round(requests) { hand[card] += 1 }
+  var hand = hand_of(laid + twice_round(requests))
   for _ in 0..rng.below(4) { hand[rng.between(1, 9)] += 1 }
   beats = laid.size + 2 * requests[0].cards.size + rng.below(6)
   Act.new(beats, hand, requests).after(laid) else panic("the routine can't be laid")

@@ -14,6 +14,12 @@ const spare_cards = 8
 // `house` is `act` played to the end, with the dealer's routine.
 pub data Deal { act: Act, house: Act }
 
+// A show's number decides the deal of each of its acts.
+pub fn deal_in_show(number: u32, billing: Billing) -> Deal {
+  var rng = random.stream(number, Int(billing))
+  deal(billing, edit rng)
+}
+
 pub fn deal(billing: Billing, edit rng: Rng) -> Deal {
   // The house has the player's hand and strip, and performs every request. This rests on the checks
   // in `deal_for`, and it's only tested that they pass.

@@ -1,5 +1,5 @@
 import crc
-import ./helpers { cards_of }
+import ./helpers { cards_of, hand_of }
 import ./score { Score }
 
 // Every list of `count` different tricks, in every order.
@@ -56,8 +56,7 @@ test "the coach leads through every set of requests with no card to spare" {
   billing = each(Billing.all)
   for requests in selections(billing.favorites(), billing.request_count) {
     rehearsal = coached(Act.new(billing.beats, [billing.beats; 10], requests))
-    var hand: Hand = [0; 10]
-    for card in rehearsal.routine.cards() { hand[card] += 1 }
+    hand = hand_of(rehearsal.routine.cards())
     expect coach.open_requests(coached(Act.new(billing.beats, hand, requests))) == []
   }
 }

@@ -12,11 +12,16 @@ pub fn routine_of(digits: Str) -> Routine {
   laid
 }
 
+// The throws that are safe next, whatever is in the hand.
+pub fn safe_throws(routine: Routine) -> List<Card> {
+  cards_of("0123456789").filter(card => routine.hazard(card) is none)
+}
+
 // Makes a routine in which each choice picks one of the cards that are safe at that point.
 pub fn routine_from(choices: [u8]) -> Routine {
   var laid = Routine.new()
   for choice in choices {
-    safe = cards_of("0123456789").filter(card => laid.hazard(card) is none)
+    safe = safe_throws(laid)
     laid.lay(safe[choice % safe.size])
   }
 
@@ -25,11 +30,15 @@ pub fn routine_from(choices: [u8]) -> Routine {
 
 pub fn trick_of(digits: Str) -> Trick { Trick.of(cards_of(digits)) }
 
+pub fn hand_of(cards: [Card]) -> Hand {
+  var hand: Hand = [0; 10]
+  for card in cards { hand[card] += 1 }
+  hand
+}
+
 // Makes an act with this hand, in which the cards of `laid` have been played.
 pub fn act_of(beats: Size, hand: Str, requests: [Str] = [], laid: Str = "") -> Act {
-  var dealt: Hand = [0; 10]
-  for card in cards_of(hand) { dealt[card] += 1 }
-  act = Act.new(beats, dealt, requests.map(digits => trick_of(digits)))
+  act = Act.new(beats, hand_of(cards_of(hand)), requests.map(digits => trick_of(digits)))
   act.after(cards_of(laid)) else panic("{laid} can't be laid")
 }
 

@@ -1,6 +1,6 @@
 import random { Rng }
 import ./coach
-import ./helpers { act_of, cards_of, routine_from }
+import ./helpers { act_of, cards_of, hand_of }
 import ./model
 import ./repertoire { Billing }
 
@@ -55,12 +55,6 @@ fn routine_for(requests: [Trick], detour: Size, edit rng: Rng) -> List<Card> {
   }
 
   cards
-}
-
-fn hand_of(cards: [Card]) -> Hand {
-  var hand: Hand = [0; 10]
-  for card in cards { hand[card] += 1 }
-  hand
 }
 
 // With no beat or card to spare, a search that asked for one too many would find nothing.

@@ -1,28 +1,23 @@
-import ./helpers { cards_of, routine_from, routine_of }
-
-fn safe_cards(digits: Str) -> List<Card> {
-  laid = routine_of(digits)
-  cards_of("0123456789").filter(card => laid.hazard(card) is none)
-}
+import ./helpers { routine_from, routine_of, safe_throws }
 
 test "the barrel must change feet" {
-  expect safe_cards("") == [3, 5, 7, 9]
+  expect safe_throws(routine_of("")) == [3, 5, 7, 9]
   expect routine_of("4") fails Hazard.same_foot
 }
 
 test "the ball takes any throw that lands on a free beat" {
-  expect safe_cards("5") == [2, 3, 5, 6, 7, 8, 9]
+  expect safe_throws(routine_of("5")) == [2, 3, 5, 6, 7, 8, 9]
   expect routine_of("51") fails Hazard.collision(:table)
   expect routine_of("54") fails Hazard.collision(:barrel)
 }
 
 test "the table needs a long flight" {
-  expect safe_cards("53") == [4, 5, 6, 7, 8, 9]
+  expect safe_throws(routine_of("53")) == [4, 5, 6, 7, 8, 9]
   expect routine_of("531") fails Hazard.too_short
 }
 
 test "she rests when nothing lands, and only then" {
-  expect safe_cards("534") == [0]
+  expect safe_throws(routine_of("534")) == [0]
   expect routine_of("5343") fails Hazard.nothing_to_kick
   expect routine_of("0") fails Hazard.drop
 }

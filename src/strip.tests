@@ -1,5 +1,5 @@
 import ./board
-import ./helpers { act_of, cards_of, routine_of }
+import ./helpers { act_of, routine_of, safe_throws }
 
 fn drawn(laid: Str, beats: Size, columns: Size) -> List<Text> {
   act = act_of(beats, laid, laid: laid)
@@ -36,7 +36,7 @@ test "a passage that has scrolled by one beat doesn't show the end of its name" 
 fn repetitive(choices: [u8]) -> Text {
   var laid = routine_of("")
   for choice in choices.first_items(36) {
-    safe = cards_of("0123456789").filter(card => laid.hazard(card) is none)
+    safe = safe_throws(laid)
     again = laid.cards().get(laid.beat() - 2 - choice % 4)
     laid.lay(
       if again is some(card) and safe.has(card) { card } else { safe[choice / 4 % safe.size] }

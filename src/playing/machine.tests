@@ -49,6 +49,4 @@ pub fn lay_346_in(book: Str) -> HostProcess {
 
 pub fn copy_of_book() -> List<u8> { read_file_bytes(book_path) else panic("there's no book") }
 
-pub fn book_on_disk() -> Book {
-  book_file.decode(read_file_bytes(book_path) else panic("the book is gone"))
-}
+pub fn book_on_disk() -> Book { book_file.decode(copy_of_book()) }

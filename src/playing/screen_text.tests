@@ -29,6 +29,7 @@ pub const may_cost = "may cost another request."
 
 pub fn has_warning(screen: Str) -> Bool { screen.contains(not_all) or screen.contains(may_cost) }
 
+// The list's line for each show, with one space between words.
 pub fn listed(screen: Str) -> List<Text> {
   screen.lines()
     .filter(line => line.contains("best") or line.contains(" against "))
@@ -38,8 +39,5 @@ pub fn listed(screen: Str) -> List<Text> {
 
 // The numbers in the list, with a mark on the chosen one, as in "12 >43 42".
 pub fn numbers_listed(screen: Str) -> Text {
-  screen.lines()
-    .filter(line => line.contains("unfinished:"))
-    .map(line => line.first_bytes(12).replace(" ", ""))
-    .join(" ")
+  listed(screen).map(line => copy line.replace("> ", ">").cut(' ').0).join(" ")
 }
