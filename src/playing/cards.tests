@@ -16,6 +16,14 @@ fn laid_after(keys: Str) -> List<Int> {
   player.game.app.act.routine.cards().map(card => Int(card))
 }
 
+// The word under each card of the hand, from 0 to 9. A card takes six columns.
+fn captions(screen: Str) -> List<Text> {
+  lines = screen.lines()
+  faces = lines.find_where(line => line.contains("│ 0 │")) else panic("it has no unpicked 0")
+  row = lines[faces + 2].replace("▲", " ").pad_end(60)
+  List.filled_by(10, card => copy row[6 * card..6 * card + 6].trim())
+}
+
 // Laying and taking back
 
 test "a digit lays its card, and u or Backspace takes it back" {
@@ -32,6 +40,13 @@ test "an unsafe card stays in the hand, and the screen says why until the next k
   expect not screen_after("45").contains("A 4 would")
 }
 
+test "a rest, a card that's used up and a kick at nothing are each refused in their own words" {
+  expect screen_after("0", 42).contains("She can't rest now, or she'd drop it.")
+  used_up = screen_after("3465", 42)
+  expect used_up.contains("You have no 5 left.") and strip_of(used_up) == "346"
+  expect screen_after("5345", 0).contains("There's nothing to kick on this beat, so lay a 0.")
+}
+
 test "an 8 is refused in good English" {
   expect screen_after("8", 42).contains("An 8 would bring the barrel back")
 }
@@ -40,6 +55,13 @@ test "the arrows move among the safe cards, and Enter lays one" {
   expect laid_after("\r") == [3]
   expect laid_after("{right}\r") == [5]
   expect laid_after("{left}{right}{right}{left} ") == [3]
+}
+
+test "Enter lays again the card that was taken back, though a lower one is safe" {
+  var player = Player.new(42)
+  _ = player.press("347u")
+  expect player.highlighted().first() == 6
+  expect strip_of(player.press("\r").text()) == "347"
 }
 
 test "in every scene, Backspace does just what u does, however the terminal sends it" {
@@ -101,6 +123,20 @@ test "on every beat of a show, a card is highlighted just when its key lays it" 
     expect player.game.app.act.is_full() and player.highlighted() == [] and player.accepted() == []
     _ = player.press("pn")
   }
+}
+
+test "with no safe card in the hand, none is lit, the screen says so, and Enter lays nothing" {
+  var player = Player.new(42)
+  screen = player.press("336330399").text()
+  expect player.highlighted() == [] and strip_of(screen) == "336330399"
+  expect screen.contains("None of your cards is safe. Undo, or perform it as it is.")
+  expect player.press("\r").text() == screen
+}
+
+test "a word under a card says why it's unsafe, unless I don't hold it" {
+  expect captions(screen_after("", 0))
+    == ["drop", "clash", "even", "", "even", "", "even", "", "even", ""]
+  expect captions(screen_after("34", 42))[1..=3] == ["", "", "short"]
 }
 
 test "nothing is highlighted where no card can be laid" {

@@ -70,3 +70,10 @@ test "another show goes on with the next show's attempt" {
   player.game.open_show(42)
   expect player.press("pnpnpna").text() == left_at
 }
+
+test "the Gala's n ends the show, and show 0 follows the highest" {
+  var player = Player.new(u32.max_value())
+  expect player.press("pnpnp").text().lines()[23].contains("n end the show")
+  screen = player.press("na").text()
+  expect screen.starts_with("Show 0  Act 1 of 3") and screen == screen_after("", 0)
+}

@@ -8,7 +8,7 @@ import ../model
 import ../repertoire { Billing }
 import ../routine { Card }
 import ./player { Player, screen_after, staircase_seed }
-import ./screen_text { advised, has_warning, may_cost, not_all, offers }
+import ./screen_text { advised, has_all, has_warning, may_cost, not_all, offers }
 
 // Lays cards, takes them back and buys hints, and then takes back every card.
 fn Player.dither(edit self, choices: [u8]) {
@@ -196,6 +196,18 @@ test "of two ready requests, the coach names the one that keeps the rest, for no
   expect screen.contains("Score 0") and not has_warning(screen)
   _ = player.press("50055500")
   expect not player.follow_the_coach() and player.press("").text().count("Bravo!") == 3
+}
+
+test "a ready request can lose another with no warning, until I ask the coach" {
+  var player = Player.new(40)
+  offered = player.press("pnpn355").text()
+  expect offered.contains("64113 Moving Day     ready: 1136411364") and not has_warning(offered)
+  expect player.press("1136411364").text().contains("Score 55")
+  expect has_all(player.press("h").text(), [
+    "A request is ready. For 55500 Flash, lay 5005550055.",
+    not_all,
+    "Score 55",
+  ])
 }
 
 test "if the requests can't all be met, the screen says so for as long as the hint shows" {

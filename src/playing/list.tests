@@ -4,8 +4,8 @@ import server/scenarios
 import ../game { Game }
 import ../repertoire { Billing }
 import ./machine { launch, on_a_machine, play_and_quit, press, screen_of }
-import ./player { Player, down, right, screen_after, up }
-import ./screen_text { listed, strip_of }
+import ./player { Player, down, end, home, page_down, page_up, right, screen_after, up }
+import ./screen_text { listed, numbers_listed, strip_of }
 
 test "an empty book says so, and has nothing to play or view" {
   var player = Player.new(42)
@@ -85,6 +85,21 @@ test "a long list scrolls, and Enter plays the show that's marked" {
   _ = player.press("{up}v\x1b")
   expect player.press("").text().contains("> 1 ")
   expect player.press("\r").text().starts_with("Show 1  Act 1 of 3")
+}
+
+test "Page Down and Page Up move by a screenful, and End and Home to the ends" {
+  var player = Player.new(0)
+  _ = player.press("pnpnpna".repeat(30))
+  for (key, chosen) in [
+    ("b", 29),
+    (page_down, 9),
+    (page_down, 0),
+    (page_up, 20),
+    (end, 0),
+    (home, 29),
+  ] {
+    expect numbers_listed(player.press(key).text()).words().has(">{chosen}")
+  }
 }
 
 test "the widest line of the list is whole at 80 by 24" {

@@ -1,4 +1,4 @@
-// The books that a game won't start on. links.tests has those that are links.
+// The show numbers and books that a game won't start on. links.tests has the books that are links.
 import io
 import server/scenarios { main_host, read_file_bytes, start_command, write_file }
 import ../attempt { Attempt }
@@ -17,6 +17,20 @@ fn expect_refused(reason: Str) {
 }
 
 fn names_in_folder() -> List<Text> { main_host().run_function(() => io.list_names("shows")) }
+
+test "a show's number that's wrong is refused before the book's folder is made" with scenarios {
+  on_a_machine(() => {
+    (number, reason) = each(
+      ("abc", "SHOW has to be an integer"),
+      ("-1", "SHOW must be from 0 to 4294967295"),
+      ("4294967296", "SHOW must be from 0 to 4294967295"),
+    )
+    process = launch(number)
+    expect process.exit_code() == 2 and process.stderr().contains(reason)
+    expect not process.terminal_output().contains("\x1b")
+    expect not main_host().run_function(() => io.exists("shows"))
+  })
+}
 
 test "a book that's cut short, or has a byte changed, is refused" with scenarios {
   on_a_machine(() => {
@@ -43,6 +57,16 @@ test "a book that can't be read is refused" with scenarios {
   on_a_machine(() => {
     write_file("{book_path}/note", "")
     expect_refused("can't be read")
+  })
+}
+
+test "a book whose folder would be inside an ordinary file is refused" with scenarios {
+  on_a_machine(() => {
+    write_file("f", "a note")
+    process = launch("", "f/book")
+    expect process.exit_code() == 1 and not process.terminal_output().contains("\x1b")
+    expect process.stderr().contains("the scrapbook in f/book can't be read")
+    expect read_file_bytes("f") == "a note".bytes
   })
 }
 

@@ -22,6 +22,16 @@ test "a performance can be paused and stepped, and leaves the cards as they were
   expect player.press("\x1b").text() == screen_after("534")
 }
 
+test "a replay tells of a rest and of the last landings, and then Space starts it over" {
+  var player = Player.new(0)
+  expect player.press("5340p {right.repeat(4)}").text().contains("Beat 4: she rests.")
+  expect player.press(right).text().contains("She gathers everything on her feet.")
+  over = player.press(right.repeat(3)).text()
+  expect over.contains("Somebody coughs.") and over.lines()[23].starts_with("Space again")
+  again = player.press(" ").text()
+  expect again.lines()[23].starts_with("Space pause") and again == screen_after("5340p", 0)
+}
+
 test "the applause tells an unmet request from no trick at all" {
   to_the_end = "p{right.repeat(20)}"
   expect screen_after("534{to_the_end}").contains("Somebody coughs.")
