@@ -16,9 +16,11 @@ import ./replay { Replay }
 import ./routine { Card, foot_on, highest_card, long_flight }
 import ./rules
 import ./score { Score }
+import ./screen_size { has_room }
 import ./stage
 import ./strip { Window }
 import ./theater
+import ./top_line
 
 // This runs again after every key or timer, so change the state only inside a handler, such as
 // `if ui.is_pressed(…)` or `if ui.every(…)`.
@@ -26,7 +28,7 @@ pub fn show(edit game: Game) {
   claim never uses Game.confirm_drop except [drop_question]
 
   ui.with_size((columns, rows) => {
-    top_line(game, columns, rows)
+    top_line.draw(game, columns, rows)
     if game.on_screen() is some(app) {
       scene(edit game, app, columns)
     } else {
@@ -48,65 +50,6 @@ fn scene(edit game: Game, shown: App, columns: Size) {
     :performance(playing) => game.play((edit app) => performance(edit app, playing))
     :curtain => curtain_call(edit game, shown)
     :encore(_, _, playing) => game.play((edit app) => encore(edit app, playing))
-  }
-}
-
-// Every scene is drawn for a screen of this size.
-const full_columns = 80
-const full_rows = 24
-
-// The card table with no arcs, counting its header and its line of keys.
-const least_rows = board.height + strip.height + stage.height + 2
-
-// A smaller screen may hide the hand, or the question about a drop.
-fn has_room(columns: Size, rows: Size) -> Bool { columns >= hand.width and rows >= least_rows }
-
-const enlarge = "Enlarge to {full_columns}x{full_rows}"
-const not_saved = "Not saved"
-
-// The warnings share the title's row, so that they hide nothing below.
-fn top_line(game: Game, columns: Size, rows: Size) {
-  if not has_room(columns, rows) {
-    warnings_alone(game, columns)
-    return
-  }
-
-  ui.row(gap: 2, () => {
-    if game.saving is :failed { ui.label(not_saved, style: look.warning) }
-    is_small = columns < full_columns or rows < full_rows
-    if is_small { ui.label("{enlarge}.", style: look.warning) }
-    app = game.on_screen() else {
-      ui.label("Your scrapbook", style: look.strong)
-      return
-    }
-
-    match app.scene {
-      :rules => ui.label("The Foot Juggler's Cards", style: look.strong)
-      :cards => {
-        if not is_small { ui.label("Show {app.seed}", style: look.strong) }
-        header(app.billing, app.house, "Score {app.points()}")
-      }
-      :performance(playing) =>
-        header(app.billing, app.house, "Score {app.points_for(playing.so_far())}")
-      :curtain => ui.label("The curtain falls on show {app.seed}", style: look.strong, width: :fill)
-      :encore(:house, billing, playing) => header(billing, playing.so_far(), "The house routine")
-      :encore(:player, billing, playing) => {
-        outcome = app.outcomes[Int(billing)]
-        header(billing, outcome.house, "Score {outcome.points_for(playing.so_far())}")
-      }
-    }
-  })
-}
-
-fn warnings_alone(game: Game, columns: Size) {
-  request = "{enlarge} to see everything."
-  if game.saving is not :failed {
-    ui.label(request, style: look.warning)
-  } else if columns > "{not_saved}. {enlarge}".size {
-    ui.label("{not_saved}. {request}", style: look.warning)
-  } else {
-    ui.label(not_saved, style: look.warning)
-    ui.label(request, style: look.warning)
   }
 }
 
@@ -225,13 +168,6 @@ fn drop_question(edit game: Game, number: u32, columns: Size, rows: Size) {
 
 fn works_during_question(event: tui.Event) -> Bool {
   event is :key(:char('y' | 'n' | 'q') | :escape, :plain) | :key(:char('c' | 'z' | 'l'), :ctrl)
-}
-
-fn header(billing: Billing, house: Act, status: Str) {
-  title = "Act {Int(billing) + 1} of {Billing.all.size}: {billing.title}"
-  ui.label(title, style: look.strong, width: :fill)
-  ui.label("House {Score.of(house).total()}", style: look.faint)
-  ui.label(status, style: look.strong)
 }
 
 fn key_line(keys: Str) { ui.label("{keys}  q quit", style: look.faint) }
