@@ -2,7 +2,6 @@
 import extra/term_ui as ui
 import extra/tui { Style }
 import ./act { Act }
-import ./advice { Warning }
 import ./coach
 import ./look
 import ./repertoire
@@ -13,7 +12,7 @@ import ./trick { Trick }
 pub const height = 4
 
 // A warning from the coach takes the place of the heading over the requests.
-pub fn show(act: Act, warning: Warning? = none) {
+pub fn show(act: Act, warning: Str? = none) {
   score = Score.of(act)
   ui.row(height: :fixed(height), gap: 2, () => {
     ui.column(width: :fixed(46), () => requests(act, score, warning))
@@ -27,13 +26,10 @@ pub fn title(trick: Trick) -> Text {
   if repertoire.name_of(trick) is some(name) { "{trick} {name}" } else { "{trick}" }
 }
 
-fn requests(act: Act, score: Score, warning: Warning?) {
+fn requests(act: Act, score: Score, warning: Str?) {
   match warning {
     none => ui.label("The audience calls for (+{request_bonus} each)", style: look.faint)
-    some(:cannot_meet_all) =>
-      ui.label("The requests can't all be met from here.", style: look.warning)
-    some(:may_cost_another) =>
-      ui.label("The coach's way may cost another request.", style: look.warning)
+    some(words) => ui.label(words, style: look.warning)
   }
 
   for request in act.requests {

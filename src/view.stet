@@ -5,7 +5,7 @@ import ./act { Act }
 import ./app { App, hint_price }
 import ./arcs
 import ./board
-import ./coach { Way }
+import ./coach_lines
 import ./contents
 import ./curtain
 import ./game { Game }
@@ -62,7 +62,7 @@ fn rules_page(edit app: App) {
 }
 
 fn card_table(app: App, columns: Size) {
-  board.show(app.act, app.advice()?.warning)
+  board.show(app.act, app.advice()?.warning.map(kind => coach_lines.warning(kind)))
   ui.canvas((edit frame) => {
     window = Window.around(app.act.routine.beat(), frame.columns)
     arcs.draw_plan(edit frame, app.act.routine, app.picked(), window)
@@ -200,19 +200,12 @@ fn notice_line(app: App) {
   match app.notice {
     some(:refused(card, refusal)) =>
       ui.label(hand.explain(app.act, card, refusal), style: look.warning)
-    some(:no_way) => ui.label("The coach sees no way from here. Take some cards back.")
-    some(:ready(free)) => ui.label(way_line("A request is ready. For", free.way))
-    some(:nothing_to_hint) => ui.label("Every request is met. Now show them a trick of your own.")
-    none if app.advice() is some(hint) => ui.label(way_line("Coach: for", hint.way))
+    some(:no_way) => ui.label(coach_lines.no_way)
+    some(:ready(free)) => ui.label(coach_lines.ready(free.way))
+    some(:nothing_to_hint) => ui.label(coach_lines.nothing_to_hint)
+    none if app.advice() is some(hint) => ui.label(coach_lines.hint(hint.way))
     none => ui.label("")
   }
-}
-
-// If the line would be wider than the hand, the trick goes by its number alone.
-fn way_line(opening: Str, way: Way) -> Text {
-  cards = board.digits(way.cards)
-  named = "{opening} {board.title(way.request)}, lay {cards}."
-  if named.char_count() <= hand.width { named } else { "{opening} {way.request}, lay {cards}." }
 }
 
 fn card_keys(edit app: App) {
