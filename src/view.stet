@@ -2,7 +2,7 @@
 import extra/term_ui as ui
 import extra/tui
 import ./act { Act }
-import ./app { App, hint_price }
+import ./app { App }
 import ./arcs
 import ./board
 import ./coach_lines
@@ -10,16 +10,18 @@ import ./contents
 import ./curtain
 import ./game { Game }
 import ./hand
+import ./keys { is_digit_pressed, key_line }
 import ./look
 import ./repertoire { Billing }
 import ./replay { Replay }
 import ./routine { Card, foot_on, highest_card, long_flight }
-import ./rules
+import ./screens/rules
 import ./score { Score }
 import ./screen_size { has_room }
+import ./screens/card_table
 import ./stage
 import ./strip { Window }
-import ./theater
+import ./screens/theater
 import ./top_line
 
 // This runs again after every key or timer, so change the state only inside a handler, such as
@@ -41,74 +43,12 @@ pub fn show(edit game: Game) {
 
 fn scene(edit game: Game, shown: App, columns: Size) {
   match shown.scene {
-    :rules => game.play((edit app) => rules_page(edit app))
-    :cards => {
-      card_table(shown, columns)
-      game.play((edit app) => card_keys(edit app))
-      if ui.is_pressed(:char('b')) { game.open_list() }
-    }
-    :performance(playing) => game.play((edit app) => performance(edit app, playing))
+    :rules => game.play((edit app) => rules.present(edit app))
+    :cards => card_table.present(edit game, shown, columns)
+    :performance(playing) => game.play((edit app) => theater.present_performance(edit app, playing))
     :curtain => curtain_call(edit game, shown)
-    :encore(_, _, playing) => game.play((edit app) => encore(edit app, playing))
+    :encore(_, _, playing) => game.play((edit app) => theater.present_encore(edit app, playing))
   }
-}
-
-fn rules_page(edit app: App) {
-  rules.show()
-  key_line("Enter play")
-  for key in [tui.Key.enter, :escape, :char(' '), :char('?')] {
-    if ui.is_pressed(key) { app.go_back() }
-  }
-}
-
-fn card_table(app: App, columns: Size) {
-  board.show(app.act, app.advice()?.warning.map(kind => coach_lines.warning(kind)))
-  ui.canvas((edit frame) => {
-    window = Window.around(app.act.routine.beat(), frame.columns)
-    arcs.draw_plan(edit frame, app.act.routine, app.picked(), window)
-  })
-
-  ui.canvas(height: :fixed(strip.height), (edit frame) => {
-    strip.draw(edit frame, app.act, Window.around(app.act.routine.beat(), frame.columns))
-  })
-
-  ui.row(height: :fixed(stage.height), () => {
-    ui.column(width: :fixed(min(hand.width + 1, columns)), () => {
-      ui.label(prompt(app.act))
-      ui.canvas(height: :fixed(hand.height), (edit frame) => {
-        hand.draw(edit frame, app.act, app.picked())
-      })
-
-      notice_line(app)
-    })
-
-    if columns > hand.width + stage.width {
-      ui.canvas(width: :fixed(stage.width), (edit frame) => {
-        stage.draw(edit frame, app.act.routine, F64(app.act.routine.beat()))
-      })
-    }
-  })
-
-  key_line("0-9/Enter lay  ←→ pick  u undo  h hint (-{hint_price})  p perform  b book  ? rules")
-}
-
-fn performance(edit app: App, playing: Replay) {
-  theater.show(playing)
-  next = if app.billing is :gala { "end the show" } else { "next act" }
-  key_line("{theater.key_help(playing)}  Esc back to the cards  n {next}")
-  replay_keys(edit app)
-  if ui.is_pressed(:char('n')) { app.take_bow() }
-}
-
-fn encore(edit app: App, playing: Replay) {
-  theater.show(playing)
-  key_line("{theater.key_help(playing)}  Esc back")
-  replay_keys(edit app)
-}
-
-fn replay_keys(edit app: App) {
-  app.control_replay((edit playing) => theater.keys(edit playing))
-  if ui.is_pressed(:escape) { app.go_back() }
 }
 
 fn curtain_call(edit game: Game, shown: App) {
@@ -168,58 +108,4 @@ fn drop_question(edit game: Game, number: u32, columns: Size, rows: Size) {
 
 fn works_during_question(event: tui.Event) -> Bool {
   event is :key(:char('y' | 'n' | 'q') | :escape, :plain) | :key(:char('c' | 'z' | 'l'), :ctrl)
-}
-
-fn key_line(keys: Str) { ui.label("{keys}  q quit", style: look.faint) }
-
-fn is_digit_pressed(digit: Card) -> Bool { ui.is_pressed(:char(Char(u8('0' + digit)))) }
-
-// Some terminals send it as Ctrl-H.
-fn is_backspace_pressed() -> Bool {
-  ui.is_pressed(:backspace) or ui.is_pressed(:char('h'), mods: :ctrl)
-}
-
-fn prompt(act: Act) -> Text {
-  if act.is_full() { return "The strip is full. Press p to perform it." }
-  if act.safe_cards().is_empty() {
-    return "None of your cards is safe. Undo, or perform it as it is."
-  }
-
-  beat = act.routine.beat()
-  prop = act.routine.on_foot() else return "Beat {beat + 1}: nothing lands, so she rests."
-  need = match prop {
-    :barrel => "Odd cards only."
-    :ball => "Any flight will do."
-    :table => "It needs {long_flight} or more."
-  }
-
-  "Beat {beat + 1}: the {prop.name} is on her {foot_on(beat).name} foot. {need}"
-}
-
-fn notice_line(app: App) {
-  match app.notice {
-    some(:refused(card, refusal)) =>
-      ui.label(hand.explain(app.act, card, refusal), style: look.warning)
-    some(:no_way) => ui.label(coach_lines.no_way)
-    some(:ready(free)) => ui.label(coach_lines.ready(free.way))
-    some(:nothing_to_hint) => ui.label(coach_lines.nothing_to_hint)
-    none if app.advice() is some(hint) => ui.label(coach_lines.hint(hint.way))
-    none => ui.label("")
-  }
-}
-
-fn card_keys(edit app: App) {
-  for card in 0..=highest_card {
-    if is_digit_pressed(card) { app.lay(card) }
-  }
-
-  if ui.is_pressed(:left) { app.move_pick(-1) }
-  if ui.is_pressed(:right) { app.move_pick(1) }
-  if ui.is_pressed(:char('u')) or is_backspace_pressed() { app.take_back() }
-  if ui.is_pressed(:char('h')) { app.ask_for_hint() }
-  if ui.is_pressed(:char('?')) { app.open_rules() }
-  if ui.is_pressed(:char('p')) { app.perform() }
-  if ui.is_pressed(:enter) or ui.is_pressed(:char(' ')) {
-    if app.picked() is some(card) { app.lay(card) }
-  }
 }

@@ -1,11 +1,21 @@
 // The page that explains the game. It has to fit in 80 columns and 22 rows, under its title.
 import extra/term_ui as ui
-import extra/tui { Style }
-import ./look
-import ./routine { Prop, long_flight }
-import ./score { full_strip_bonus, request_bonus }
+import extra/tui { Key, Style }
+import ../app { App }
+import ../keys { key_line }
+import ../look
+import ../routine { Prop, long_flight }
+import ../score { full_strip_bonus, request_bonus }
 
-pub fn show() {
+pub fn present(edit app: App) {
+  draw()
+  key_line("Enter play")
+  for key in [Key.enter, :escape, :char(' '), :char('?')] {
+    if ui.is_pressed(key) { app.go_back() }
+  }
+}
+
+fn draw() {
   ui.column(height: :fill, gap: 1, padding: (2, 1), () => {
     ui.text(
       "She lies on her back and kicks on every beat: left, right, left. You lay a card on each "

@@ -1,19 +1,53 @@
 // The screen for a replay: the juggler on her stage, beside the arcs that her throws trace.
 import extra/term_ui as ui
-import ./arcs
-import ./board
-import ./replay { Replay, tick_length }
-import ./routine { foot_on }
-import ./score { Score }
-import ./stage
-import ./strip { Window }
+import ../app { App }
+import ../arcs
+import ../board
+import ../keys { key_line }
+import ../replay { Replay, tick_length }
+import ../routine { foot_on }
+import ../score { Score }
+import ../stage
+import ../strip { Window }
 
 const stage_width = 26
 
 // The strip follows this far behind the juggler, since a replay is about what has been thrown.
 const strip_lag = 5
 
-pub fn show(playing: Replay) {
+// The act that's being played, which n ends.
+pub fn present_performance(edit app: App, playing: Replay) {
+  draw(playing)
+  next = if app.billing is :gala { "end the show" } else { "next act" }
+  key_line("{key_help(playing)}  Esc back to the cards  n {next}")
+  replay_keys(edit app)
+  if ui.is_pressed(:char('n')) { app.take_bow() }
+}
+
+// An act that's watched from the curtain.
+pub fn present_encore(edit app: App, playing: Replay) {
+  draw(playing)
+  key_line("{key_help(playing)}  Esc back")
+  replay_keys(edit app)
+}
+
+fn replay_keys(edit app: App) {
+  app.control_replay((edit playing) => {
+    if playing.is_running() and ui.every("replay", tick_length) { playing.advance() }
+    if ui.is_pressed(:char(' ')) { playing.toggle() }
+    if ui.is_pressed(:left) { playing.step_back() }
+    if ui.is_pressed(:right) { playing.step_forward() }
+  })
+
+  if ui.is_pressed(:escape) { app.go_back() }
+}
+
+fn key_help(playing: Replay) -> Text {
+  space = if playing.is_over() { "again" } else if playing.is_paused { "play" } else { "pause" }
+  "Space {space}  ←→ step"
+}
+
+fn draw(playing: Replay) {
   seen = playing.so_far()
   board.show(seen)
   ui.row(height: :fill, () => {
@@ -29,18 +63,6 @@ pub fn show(playing: Replay) {
   })
 
   ui.label(commentary(playing))
-}
-
-pub fn keys(edit playing: Replay) {
-  if playing.is_running() and ui.every("replay", tick_length) { playing.advance() }
-  if ui.is_pressed(:char(' ')) { playing.toggle() }
-  if ui.is_pressed(:left) { playing.step_back() }
-  if ui.is_pressed(:right) { playing.step_forward() }
-}
-
-pub fn key_help(playing: Replay) -> Text {
-  space = if playing.is_over() { "again" } else if playing.is_paused { "play" } else { "pause" }
-  "Space {space}  ←→ step"
 }
 
 fn commentary(playing: Replay) -> Text {
