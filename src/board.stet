@@ -12,7 +12,7 @@ import ./trick { Trick }
 pub const height = 4
 
 // A warning from the coach takes the place of the heading over the requests.
-pub fn show(act: Act, warning: Str? = none) {
+pub fn draw(act: Act, warning: Str? = none) {
   score = Score.of(act)
   ui.row(height: :fixed(height), gap: 2, () => {
     ui.column(width: :fixed(46), () => requests(act, score, warning))

@@ -30,7 +30,7 @@ const time_to_stop = 5s
 fn run_on_screen(edit game: Game, folder: Path) -> ui.Ending {
   (ending, received) = terminal.full_screen(time_to_stop, screen => with ScreenIo = screen.io() {
     ui.run(edit game, (edit draft, edit provider) => with ui.View = edit provider {
-      view.show(edit draft)
+      view.present(edit draft)
 
       // Nothing is painted until this returns, so the player never sees a change that's still due.
       save_change(edit draft, folder)

@@ -42,7 +42,7 @@ pub fn Player.new(seed: u32 = market_day_seed, size: (Int, Int) = (80, 24)) -> P
 
 pub fn Player.press(edit self, keys: Str) -> Frame {
   @session.send_keys(keys)
-  @session.render((edit provider) => with ui.View = edit provider { view.show(edit @game) })
+  @session.render((edit provider) => with ui.View = edit provider { view.present(edit @game) })
 }
 
 pub fn Player.wait(edit self, time: Duration) -> Frame {

@@ -36,7 +36,7 @@ fn card_keys(edit app: App) {
 }
 
 fn draw(app: App, columns: Size) {
-  board.show(app.act, app.advice()?.warning.map(kind => coach_lines.warning(kind)))
+  board.draw(app.act, app.advice()?.warning.map(kind => coach_lines.warning(kind)))
   ui.canvas((edit frame) => {
     window = Window.around(app.act.routine.beat(), frame.columns)
     arcs.draw_plan(edit frame, app.act.routine, app.picked(), window)

@@ -49,7 +49,7 @@ fn key_help(playing: Replay) -> Text {
 
 fn draw(playing: Replay) {
   seen = playing.so_far()
-  board.show(seen)
+  board.draw(seen)
   ui.row(height: :fill, () => {
     ui.canvas(width: :fixed(stage_width), (edit frame) => {
       stage.draw(edit frame, playing.act.routine, playing.time())

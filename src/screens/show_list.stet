@@ -1,16 +1,35 @@
 // The scrapbook's list of shows.
 import extra/term_ui as ui
-import ./book { Book, Finish }
-import ./coach
-import ./game
-import ./look
-import ./score { Score }
+import ../book { Book, Finish }
+import ../coach
+import ../game { Game }
+import ../keys { key_line }
+import ../look
+import ../score { Score }
+import ../screen_size { has_room }
+import ./drop_question
 
 const number_width = 12
 const best_width = 35
 
+pub fn present(edit game: Game, columns: Size, rows: Size) {
+  browsing = game.browsing else panic("the list is open")
+  game.choose(draw(game.book, browsing.chosen))
+  if browsing.to_drop is some(number) {
+    drop_question.present(edit game, number, columns, rows)
+    return
+  }
+
+  key_line("↑↓ choose  Enter play  v view its best  d drop  n new show  Esc back")
+  if game.chosen_show() is some(number) and ui.is_pressed(:enter) { game.open_show(number) }
+  if ui.is_pressed(:char('v')) { game.open_chosen_best() }
+  if has_room(columns, rows) and ui.is_pressed(:char('d')) { game.ask_to_drop() }
+  if ui.is_pressed(:char('n')) { game.open_new_show() }
+  if ui.is_pressed(:escape) { game.close_list() }
+}
+
 // Returns the position of the chosen show, which the list's keys move.
-pub fn show(book: Book, chosen: Size) -> Size {
+fn draw(book: Book, chosen: Size) -> Size {
   shows = book.shows()
   if shows.is_empty() {
     ui.column(height: :fill, padding: (2, 1), () => {

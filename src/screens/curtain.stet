@@ -1,12 +1,36 @@
 // The screen at the end of a show, which sets each act beside the house routine.
 import extra/term_ui as ui
-import ./app { Outcome }
-import ./board
-import ./look
-import ./score { Score }
+import ../app { App, Outcome }
+import ../board
+import ../game { Game }
+import ../keys { is_digit_pressed, key_line }
+import ../look
+import ../repertoire { Billing }
+import ../score { Score }
+
+pub fn present(edit game: Game, shown: App) {
+  watching = "1-3 watch the house routine  4-6 watch yours"
+  best = (game.book.best(shown.seed) else panic("a show that's over has a best")).total
+  if game.browsing is none {
+    standing = if game.is_new_best { "A new best!" } else { "Your best of {best} stands." }
+    draw(shown.outcomes, standing)
+    key_line("{watching}  a another show  b book")
+    if ui.is_pressed(:char('a')) { game.open_show(shown.seed +% 1) }
+  } else {
+    draw(shown.outcomes, "This is your best.")
+    key_line("{watching}  Esc back to the list")
+    if ui.is_pressed(:escape) { game.open_list() }
+  }
+
+  if ui.is_pressed(:char('b')) { game.open_list() }
+  for billing in Billing.all {
+    if is_digit_pressed(Int(billing) + 1) { game.play((edit app) => app.watch(:house, billing)) }
+    if is_digit_pressed(Int(billing) + 4) { game.play((edit app) => app.watch(:player, billing)) }
+  }
+}
 
 // `standing` says how the total compares with the player's best.
-pub fn show(outcomes: [Outcome], standing: Str) {
+fn draw(outcomes: [Outcome], standing: Str) {
   ui.label("")
   ui.column(height: :fill, gap: 1, padding: (2, 0), () => {
     for at, outcome in outcomes { ui.column(() => act_summary(at + 1, outcome)) }
