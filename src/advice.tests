@@ -4,8 +4,8 @@ import ./helpers { cards_of }
 import ./model
 import ./repertoire { Billing }
 
-fn act_in(show: u32, billing: Billing, laid: Str) -> Act {
-  dealer.deal_in_show(show, billing).act.after(cards_of(laid)) else panic("{laid} can't be laid")
+fn act_in(number: u32, billing: Billing, laid: Str) -> Act {
+  dealer.deal_in_show(number, billing).act.after(cards_of(laid)) else panic("{laid} can't be laid")
 }
 
 test "at her limit she gives the nearest way and a warning, and never says that all is lost" {

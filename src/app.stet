@@ -37,7 +37,7 @@ fn points_after_hints(act: Act, hints_bought: Size) -> Int {
 }
 
 pub type App {
-  pub readonly seed: u32,
+  pub readonly number: u32,
   pub readonly scene: Scene = :cards,
   pub readonly outcomes: List<Outcome> = [],
   pub readonly billing: Billing,
@@ -48,11 +48,11 @@ pub type App {
   hints: List<Hint> = [],  // those bought in this act
 }
 
-pub fn App.new(seed: u32) -> App { App.opening(seed, :matinee, []) }
+pub fn App.new(number: u32) -> App { App.opening(number, :matinee, []) }
 
-fn App.opening(seed: u32, billing: Billing, take outcomes: List<Outcome>) -> App {
-  deal = dealer.deal_in_show(seed, billing)
-  App { seed, outcomes, billing, act: deal.act, house: deal.house }
+fn App.opening(number: u32, billing: Billing, take outcomes: List<Outcome>) -> App {
+  deal = dealer.deal_in_show(number, billing)
+  App { number, outcomes, billing, act: deal.act, house: deal.house }
 }
 
 fn App.is_over(self) -> Bool { @outcomes.size >= Billing.all.size }
@@ -65,13 +65,14 @@ pub fn App.attempt(self) -> Attempt {
 
 // Deals the show and lays the attempt's cards again, which ends at the cards or at the curtain.
 // Returns none if the attempt couldn't have been played.
-pub fn App.resume(seed: u32, attempt: Attempt) -> App? {
+pub fn App.resume(number: u32, attempt: Attempt) -> App? {
   // Going on changes no card, and forgets no hint.
-  claim if result is some(app) { app.seed == seed and app.attempt() == attempt }
+  claim if result is some(app) { app.number == number and app.attempt() == attempt }
 
-  var app = App.new(seed)
+  var app = App.new(number)
   for at, bow in attempt.bows {
-    invariant app.seed == seed and app.outcomes.map(outcome => outcome.bow()) == attempt.bows[..at]
+    invariant app.number == number
+      and app.outcomes.map(outcome => outcome.bow()) == attempt.bows[..at]
     invariant app.is_over() or app.act.routine.steps.is_empty()
 
     if app.is_over() { return none }
@@ -212,7 +213,7 @@ pub fn App.take_bow(edit self) {
 fn App.end_act(edit self, hints_bought: Size) {
   @outcomes.push(Outcome { billing: @billing, act: @act, house: @house, hints_bought })
   match Billing.all.get(@outcomes.size) {
-    some(next) => self = App.opening(@seed, next, @outcomes)
+    some(next) => self = App.opening(@number, next, @outcomes)
     none => @scene = :curtain
   }
 }

@@ -1,7 +1,7 @@
 import ./helpers { bow, cards_of, make_move, trick_of }
 
 fn resumed(app: App) -> App {
-  App.resume(app.seed, app.attempt()) else panic("it was refused")
+  App.resume(app.number, app.attempt()) else panic("it was refused")
 }
 
 fn expect_same_game(a: App, b: App) {
@@ -12,8 +12,8 @@ fn expect_same_game(a: App, b: App) {
   }
 }
 
-test "stopping after every move changes no card, hint or score" (seed: u32, choices: List<u8>) {
-  var steady = App.new(seed), stopping = App.new(seed)
+test "stopping after every move changes no card, hint or score" (number: u32, choices: List<u8>) {
+  var steady = App.new(number), stopping = App.new(number)
   for choice in choices.first_items(40) {
     make_move(edit steady, choice)
     make_move(edit stopping, choice)

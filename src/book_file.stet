@@ -7,7 +7,7 @@ import ./book { Book, Page }
 const heading = "foot-juggler scrapbook\n"
 const checksum_size = 4
 
-pub type Flaw = damaged | unplayable(show: u32)
+pub type Flaw = damaged | unplayable(number: u32)
 
 pub fn encode(book: Book) -> List<u8> {
   var contents = concat([heading, bytes.encode(book)])
@@ -18,7 +18,7 @@ pub fn encode(book: Book) -> List<u8> {
 // Every attempt is played through here, so that nothing has to be refused once the game has begun.
 pub fn decode(contents: [u8]) -> Book {
   claim if succeeds {
-    every show, page in result.pages { is_playable(show, page) }
+    every number, page in result.pages { is_playable(number, page) }
   }
 
   if contents.size < checksum_size { fail Flaw.damaged }
@@ -26,20 +26,20 @@ pub fn decode(contents: [u8]) -> Book {
   if contents.le32(summed.size) != crc.crc32(0, summed) { fail Flaw.damaged }
   pages = summed.strip_prefix(heading) else fail Flaw.damaged
   book = bytes.try_decode<Book>(pages) else fail Flaw.damaged
-  for show, page in book.pages {
-    if not is_playable(show, page) { fail Flaw.unplayable(show) }
+  for number, page in book.pages {
+    if not is_playable(number, page) { fail Flaw.unplayable(number) }
   }
 
   book
 }
 
 // A best's total is worked out again, so a score can't differ from the one that the player saw.
-fn is_playable(show: u32, page: Page) -> Bool {
+fn is_playable(number: u32, page: Page) -> Bool {
   if page.best is some(best) {
-    over = App.resume(show, best.attempt) else return false
+    over = App.resume(number, best.attempt) else return false
     if not best.attempt.is_finished() or over.total() != best.total { return false }
   }
 
   attempt = page.unfinished else return page.best is not none
-  not attempt.is_finished() and App.resume(show, attempt) is not none
+  not attempt.is_finished() and App.resume(number, attempt) is not none
 }

@@ -8,8 +8,8 @@ import ./helpers { bow, cards_of, make_move }
 // It has a best with a hint, and an unfinished attempt whose hint has a warning.
 fn sample() -> Book {
   var game = Game.start(Book.new(), 42, random.new(0))
-  for (show, keys) in [(42, "h34630630nnn"), (6, "n5840037037017h4")] {
-    game.open_show(u32(show))
+  for (number, keys) in [(42, "h34630630nnn"), (6, "n5840037037017h4")] {
+    game.open_show(u32(number))
     for key in keys.bytes {
       game.play((edit app) => match key {
         'h' => app.ask_for_hint()
@@ -30,7 +30,7 @@ test "any book that was played reads back, in its order" (choices: List<u8>) {
   }
 
   read_back = decode(encode(game.book))
-  expect read_back == game.book and read_back.shows() == game.book.shows()
+  expect read_back == game.book and read_back.numbers() == game.book.numbers()
 }
 
 test "a book is damaged if it's cut anywhere, is added to, or has any byte changed" {

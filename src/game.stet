@@ -31,32 +31,36 @@ pub type Game {
 
 // No show leaves the book, except the one that the list was asking about.
 spec fn drops_nothing_unasked(before: Book, after: Book, asked: u32?) -> Bool {
-  every show: u32 {
-    if before.pages.has(show) and asked != show { after.pages.has(show) }
+  every number: u32 {
+    if before.pages.has(number) and asked != number { after.pages.has(number) }
   }
 }
 
-// With no `show`, it goes on with the attempt that was changed last, or else deals a new show.
-pub fn Game.start(take book: Book, show: u32?, take rng: Rng) -> Game {
+// With no `number`, it goes on with the attempt that was changed last, or else deals a new show.
+pub fn Game.start(take book: Book, number: u32?, take rng: Rng) -> Game {
   var luck = rng
-  chosen = show else book.last_unfinished() else new_show(book, edit luck)
+  chosen = number else book.last_unfinished() else new_number(book, edit luck)
   var app = going_on(book, chosen)
   if book.unfinished(chosen) is none { app.open_rules() }
   Game { app, book, rng: luck }
 }
 
-fn new_show(book: Book, edit rng: Rng) -> u32 { book.unplayed(u32(rng.below(random_shows))) }
+fn new_number(book: Book, edit rng: Rng) -> u32 { book.unplayed(u32(rng.below(random_shows))) }
 
 // The show's unfinished attempt, or else a fresh one.
-fn going_on(book: Book, show: u32) -> App { resumed(show, book.unfinished(show) else Attempt {}) }
-
-pub fn resumed(show: u32, attempt: Attempt) -> App {
-  App.resume(show, attempt) else panic("the book has an attempt that can't be played")
+fn going_on(book: Book, number: u32) -> App {
+  resumed(number, book.unfinished(number) else Attempt {})
 }
 
-pub fn Game.open_show(edit self, show: u32) { (@app, @browsing) = (going_on(@book, show), none) }
+pub fn resumed(number: u32, attempt: Attempt) -> App {
+  App.resume(number, attempt) else panic("the book has an attempt that can't be played")
+}
 
-pub fn Game.open_new_show(edit self) { @open_show(new_show(@book, edit @rng)) }
+pub fn Game.open_show(edit self, number: u32) {
+  (@app, @browsing) = (going_on(@book, number), none)
+}
+
+pub fn Game.open_new_show(edit self) { @open_show(new_number(@book, edit @rng)) }
 
 pub fn Game.open_list(edit self) {
   if edit @browsing is some(open) { open.best = none } else { @browsing = Browsing {} }
@@ -70,49 +74,49 @@ pub fn Game.choose(edit self, at: Size) {
 }
 
 // It's none if the book is empty.
-pub fn Game.chosen_show(self) -> u32? { @book.shows().get((try @browsing).chosen) }
+pub fn Game.chosen_number(self) -> u32? { @book.numbers().get((try @browsing).chosen) }
 
 pub fn Game.open_chosen_best(edit self) {
-  show = @chosen_show() else return
-  best = @book.best(show) else return
-  if edit @browsing is some(open) { open.best = resumed(show, best.attempt) }
+  number = @chosen_number() else return
+  best = @book.best(number) else return
+  if edit @browsing is some(open) { open.best = resumed(number, best.attempt) }
 }
 
-pub fn Game.show_to_drop(self) -> u32? { (try @browsing).to_drop }
+pub fn Game.number_to_drop(self) -> u32? { (try @browsing).to_drop }
 
 pub fn Game.ask_to_drop(edit self) {
-  claim @show_to_drop() == (old self).chosen_show()
+  claim @number_to_drop() == (old self).chosen_number()
   claim @app == old @app and identical(@book, old @book)
 
-  show = @chosen_show()
-  if edit @browsing is some(open) { open.to_drop = show }
+  number = @chosen_number()
+  if edit @browsing is some(open) { open.to_drop = number }
 }
 
 pub fn Game.cancel_drop(edit self) {
-  claim @show_to_drop() is none and @app == old @app and identical(@book, old @book)
+  claim @number_to_drop() is none and @app == old @app and identical(@book, old @book)
 
   if edit @browsing is some(open) { open.to_drop = none }
 }
 
 pub fn Game.confirm_drop(edit self) {
-  claim if (old self).show_to_drop() is some(asked) {
+  claim if (old self).number_to_drop() is some(asked) {
     @book.unfinished(asked) is none and differs_only_in(asked, old @book, @book)
   }
 
-  claim if (old self).show_to_drop() == old @app.seed {
-    @app.seed == old @app.seed and @app.attempt() == Attempt {}
+  claim if (old self).number_to_drop() == old @app.number {
+    @app.number == old @app.number and @app.attempt() == Attempt {}
   } else {
     @app == old @app
   }
 
-  some(Browsing { chosen, to_drop: some(show), .. }) = @browsing else return
-  if @book.unfinished(show) is not none {
-    @book.drop_show(show)
+  some(Browsing { chosen, to_drop: some(number), .. }) = @browsing else return
+  if @book.unfinished(number) is not none {
+    @book.drop_show(number)
     @saving = :due
   }
 
   // Otherwise its next move would put the dropped cards back in the book.
-  if @app.seed == show { @app = App.new(show) }
+  if @app.number == number { @app = App.new(number) }
   last_line = max(@book.pages.size - 1, 0)
   @browsing = Browsing { chosen: min(chosen, last_line) }
 }
@@ -130,7 +134,7 @@ pub fn Game.play(edit self, move: fn(edit App)) {
 
   // A change is in the book, unless it finishes the attempt.
   claim if @app.attempt() != (old @app).attempt() and not @app.attempt().is_finished() {
-    @book.unfinished(@app.seed) == @app.attempt()
+    @book.unfinished(@app.number) == @app.attempt()
   }
 
   if edit @browsing is some(open) {
@@ -145,9 +149,9 @@ pub fn Game.play(edit self, move: fn(edit App)) {
 
   @saving = :due
   if attempt.is_finished() {
-    @is_new_best = @book.keep_finished(@app.seed, Finish { attempt, total: @app.total() })
+    @is_new_best = @book.keep_finished(@app.number, Finish { attempt, total: @app.total() })
   } else {
-    @book.keep_unfinished(@app.seed, attempt)
+    @book.keep_unfinished(@app.number, attempt)
   }
 }
 

@@ -1,6 +1,8 @@
 import ./helpers { bow, make_move }
 
-fn start(book: Book, show: u32?, luck: u32 = 0) -> Game { Game.start(book, show, random.new(luck)) }
+fn start(book: Book, number: u32?, luck: u32 = 0) -> Game {
+  Game.start(book, number, random.new(luck))
+}
 
 fn Game.finish(edit self) {
   while @app.scene is not :curtain { @play((edit app) => bow(edit app)) }
@@ -16,22 +18,22 @@ test "a show enters the book with its first change" {
     app.perform()
   })
 
-  expect game.book.shows() == []
+  expect game.book.numbers() == []
   game.play((edit app) => app.take_bow())
-  expect game.book.shows() == [42]
+  expect game.book.numbers() == [42]
 }
 
 test "with no number, it goes on with the last unfinished attempt, and skips the rules" {
   var game = start(Book.new(), 1)
   expect game.app.scene is :rules
-  for show in [u32(1), 2, 1, 3] {
-    game.open_show(show)
+  for number in [u32(1), 2, 1, 3] {
+    game.open_show(number)
     game.play((edit app) => bow(edit app))
   }
 
   game.finish()
   again = start(game.book, none)
-  expect (again.app.seed, again.app.billing) == (1, :gala) and again.app.scene is :cards
+  expect (again.app.number, again.app.billing) == (1, :gala) and again.app.scene is :cards
   expect start(game.book, 3).app.scene is :rules and start(game.book, 3).app.outcomes == []
 }
 
@@ -39,7 +41,7 @@ test "with no unfinished attempt, it deals a show that isn't in the book" (luck:
   var game = start(Book.new(), none, luck)
   game.finish()
   again = start(game.book, none, luck)
-  expect again.app.seed != game.app.seed and again.app.scene is :rules
+  expect again.app.number != game.app.number and again.app.scene is :rules
 }
 
 test "after any moves in any shows, the book has the game as it stands" (choices: List<u8>) {
@@ -48,13 +50,13 @@ test "after any moves in any shows, the book has the game as it stands" (choices
   for choice in choices.first_items(60) {
     if choice % 11 == 10 or game.app.scene is :curtain { game.open_show(u32(choice % 3)) }
     game.play((edit app) => make_move(edit app, choice))
-    show = game.app.seed
+    number = game.app.number
     if game.app.scene is :curtain {
       total = game.app.outcomes.sum(outcome => outcome.points())
-      expect game.is_new_best == not (bests.get(show) is some(best) and best >= total)
-      if game.is_new_best { bests[show] = total }
+      expect game.is_new_best == not (bests.get(number) is some(best) and best >= total)
+      if game.is_new_best { bests[number] = total }
     } else {
-      expect start(game.book, show).app.attempt() == game.app.attempt()
+      expect start(game.book, number).app.attempt() == game.app.attempt()
     }
 
     for other in 0..3 {
@@ -73,8 +75,8 @@ fn Game.drop_line(edit self, at: Size) {
 // Its list has shows 0, 1 and 2 in that order, each in act 2, and show 0 is being played.
 fn three_shows() -> Game {
   var game = start(Book.new(), 0)
-  for show in [u32(2), 1, 0] {
-    game.open_show(show)
+  for number in [u32(2), 1, 0] {
+    game.open_show(number)
     game.play((edit app) => bow(edit app))
   }
 
@@ -86,7 +88,7 @@ test "a drop chooses the line below, or else the last, and restarts only the dro
   (at, next) = each((0, 1), (1, 2), (2, 1))
   var game = three_shows()
   game.drop_line(at)
-  expect game.chosen_show() == u32(next) and game.saving is :due
+  expect game.chosen_number() == u32(next) and game.saving is :due
   expect game.app == if at == 0 { App.new(0) } else { three_shows().app }
   game.open_show(u32(at))
   expect game.app == App.new(u32(at))
@@ -109,5 +111,5 @@ test "dropping a show that has only a best leaves nothing to save" {
   game.note_save(has_worked: true)
   before = game.book
   game.drop_line(0)
-  expect game.book == before and game.saving is :saved and game.chosen_show() == 0
+  expect game.book == before and game.saving is :saved and game.chosen_number() == 0
 }

@@ -17,11 +17,11 @@ import ./view
 
 // The Foot Juggler's Cards: lay throw cards on a strip of beats, and keep three objects aloft.
 data Options {
-  seed: u32?,       // play the show that has this number
+  number: u32?,     // play the show that has this number
   book: cli.File?,  // keep the scrapbook here, and not in ~/.local/share/foot-juggler
 }
 
-Options is cli.Cli { seed as "SHOW", book as "--book FOLDER" }
+Options is cli.Cli { number as "SHOW", book as "--book FOLDER" }
 
 // How long the program has to finish after a signal such as SIGTERM.
 const time_to_stop = 5s
@@ -59,11 +59,11 @@ fn save_change(edit game: Game, folder: Path) {
   game.note_save(has_worked: true)
 }
 
-fn play(folder: Path, show: u32?) -> u8 {
+fn play(folder: Path, number: u32?) -> u8 {
   (opened, book) = shelf.open(folder) catch e {
     complain(folder, match e {
       Flaw(:damaged) => "is damaged"
-      Flaw(:unplayable(number)) => "has cards or a score that can't be right, in show {number}"
+      Flaw(:unplayable(flawed)) => "has cards or a score that can't be right, in show {flawed}"
       Conflict(conflict) => conflict.text
       io.Error(error) => "can't be read: {error.unquoted()}"
     })
@@ -71,7 +71,7 @@ fn play(folder: Path, show: u32?) -> u8 {
     return 1
   }
 
-  var game = Game.start(book, show, random.new(Random.below(Int.max_value())))
+  var game = Game.start(book, number, random.new(Random.below(Int.max_value())))
   with Shelf = take opened {
     ending = run_on_screen(edit game, folder) catch e {
       return io.report(1, "foot-juggler: can't use the terminal: {e}")
@@ -100,8 +100,8 @@ fn complain(folder: Path, trouble: Str) {
 
 pub fn main() -> u8 {
   options = cli.read<Options>("foot-juggler") catch e { return cli.report(e) }
-  if options.book is some(folder) { return play(folder.path(), options.seed) }
+  if options.book is some(folder) { return play(folder.path(), options.number) }
   usual = settings.path("HOME/.local/share/foot-juggler")
     else return io.report(1, "foot-juggler: HOME isn't set, so name a scrapbook with --book FOLDER")
-  play(usual, options.seed)
+  play(usual, options.number)
 }

@@ -45,12 +45,12 @@ fn scene_title(app: App, is_small: Bool) {
   match app.scene {
     :rules => ui.label("The Foot Juggler's Cards", style: look.strong)
     :cards => {
-      if not is_small { ui.label("Show {app.seed}", style: look.strong) }
+      if not is_small { ui.label("Show {app.number}", style: look.strong) }
       header(app.billing, app.house, "Score {app.points()}")
     }
     :performance(playing) =>
       header(app.billing, app.house, "Score {app.points_for(playing.so_far())}")
-    :curtain => ui.label("The curtain falls on show {app.seed}", style: look.strong, width: :fill)
+    :curtain => ui.label("The curtain falls on show {app.number}", style: look.strong, width: :fill)
     :encore(:house, billing, playing) => header(billing, playing.so_far(), "The house routine")
     :encore(:player, billing, playing) => {
       outcome = app.outcomes[Int(billing)]

@@ -25,7 +25,7 @@ const show_328: List<(Text, Text)> = [("\rpnpn5h", "may cost another request.")]
 // `screen` is a terminal emulator, which plays the program's output.
 type Running { child: exec.Child, screen: tui.Pane }
 
-fn start(show: Int, folder: Str) -> Running {
+fn start(number: Int, folder: Str) -> Running {
   program = settings.text("PROGRAM") else panic("PROGRAM isn't set")
   options = exec.Start {
     input: :terminal,
@@ -36,7 +36,7 @@ fn start(show: Int, folder: Str) -> Running {
     input_permit: exec.any_input(),
   }
 
-  command = exec.any_program(program, ["{show}", "--book", folder])
+  command = exec.any_program(program, ["{number}", "--book", folder])
   :started(child) = exec.start(command, options) else panic("it didn't start")
   Running { child, screen: tui.Pane.new(80, 24, 0) }
 }
@@ -63,8 +63,8 @@ fn Running.quit(edit self) {
   @expect_exit(0)
 }
 
-fn play(show: Int, steps: [(Text, Text)]) {
-  var game = start(show, "book")
+fn play(number: Int, steps: [(Text, Text)]) {
+  var game = start(number, "book")
   game.press("", until: "The Foot Juggler's Cards")
   for (keys, text) in steps { game.press(keys, until: text) }
   game.quit()
@@ -88,15 +88,15 @@ fn hold_a_book_until_killed() {
 // Every strip of every show is full.
 fn finished_shows(count: u32) -> Book {
   var book = Book.new()
-  for show in 0..count {
-    var app = App.new(show)
+  for number in 0..count {
+    var app = App.new(number)
     for _ in Billing.all {
       for card in app.house.routine.cards() { app.lay(card) }
       app.perform()
       app.take_bow()
     }
 
-    _ = book.keep_finished(show, Finish { attempt: app.attempt(), total: app.total() })
+    _ = book.keep_finished(number, Finish { attempt: app.attempt(), total: app.total() })
   }
 
   book

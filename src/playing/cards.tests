@@ -86,12 +86,12 @@ test "Backspace takes a card back, whether it's sent as Ctrl-H or as byte 127" w
 // The lit cards
 
 test "the highlighted cards are just those that the game accepts" (
-  seed: u32,
+  number: u32,
   choices: List<u8>,
   columns: Columns,
   rows: Rows,
 ) {
-  var player = Player.new(seed)
+  var player = Player.new(number)
   player.skip_to(each(Billing.all))
   for choice in choices.first_items(40) {
     accepted = cards_of("0123456789").filter(card => {

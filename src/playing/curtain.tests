@@ -3,11 +3,11 @@ import server/scenarios
 import ../repertoire { Billing }
 import ../score { Score }
 import ./machine { launch, on_a_machine, play_and_quit, press, screen_of }
-import ./player { Player, screen_after, staircase_seed }
+import ./player { Player, screen_after, staircase_show }
 import ./screen_text { has_all }
 
-test "a show has three acts, and ends with their points" (seed: u32) {
-  var player = Player.new(seed), total = 0
+test "a show has three acts, and ends with their points" (number: u32) {
+  var player = Player.new(number), total = 0
   for billing in Billing.all {
     expect player.press("").text().contains(billing.title)
     player.copy_the_house()
@@ -22,8 +22,8 @@ test "a show has three acts, and ends with their points" (seed: u32) {
 
 test "a hint is charged to its own act, and n does nothing until the act is performed" {
   expect screen_after("n").contains("Act 1 of 3")
-  expect screen_after("hpn", staircase_seed).contains("Score 0")
-  expect screen_after("hpnpnpn", staircase_seed).contains("You scored -5,")
+  expect screen_after("hpn", staircase_show).contains("Score 0")
+  expect screen_after("hpnpnpn", staircase_show).contains("You scored -5,")
 }
 
 test "the curtain stars only the requests that were met" {

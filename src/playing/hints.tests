@@ -7,7 +7,7 @@ import ../helpers { cards_of }
 import ../model
 import ../repertoire { Billing }
 import ../routine { Card }
-import ./player { Player, screen_after, staircase_seed }
+import ./player { Player, screen_after, staircase_show }
 import ./screen_text { advised, has_all, has_warning, may_cost, not_all, offers }
 
 // Lays cards, takes them back and buys hints, and then takes back every card.
@@ -56,18 +56,18 @@ fn routes_advised(act: Act) -> List<List<Card>> {
 
 test "a request is ready when it can be laid straight off, and scores once it has been" {
   expect screen_after("534").contains("☆ 5340 Market Day      ready: 05340")
-  expect not screen_after("", staircase_seed).contains("ready")
+  expect not screen_after("", staircase_show).contains("ready")
   met = screen_after("53405340")
   expect met.contains("★ 5340 Market Day      Bravo!") and met.contains("+49")
   expect met.contains("Score 49") and screen_after("53405340u").contains("Score 0")
 }
 
 test "typing the cards of a hint or a ready request earns a Bravo" (
-  seed: u32,
+  number: u32,
   billing: Billing,
   choices: List<u8>,
 ) {
-  var player = Player.new(seed)
+  var player = Player.new(number)
   player.skip_to(billing)
   for choice in choices.first_items(20) {
     screen = player.press("h").text()
@@ -83,16 +83,16 @@ test "typing the cards of a hint or a ready request earns a Bravo" (
 }
 
 test "a hint stays while it's followed, and is paid for once" {
-  expect screen_after("h", staircase_seed).contains("for 630 Staircase, lay 34630630.")
-  followed = screen_after("h346huh", staircase_seed)
+  expect screen_after("h", staircase_show).contains("for 630 Staircase, lay 34630630.")
+  followed = screen_after("h346huh", staircase_show)
   expect followed.contains("lay 630630.") and followed.contains("Score -5")
-  expect not screen_after("h32", staircase_seed).contains("Coach")
-  expect screen_after("h34630630", staircase_seed).contains("Score 38")
+  expect not screen_after("h32", staircase_show).contains("Coach")
+  expect screen_after("h34630630", staircase_show).contains("Score 38")
 }
 
 test "a hint that's taken back and laid again, or asked for a beat sooner, is paid for once" {
   (keys, cards) = each(("3hu3", "4630630"), ("3huh", "34630630"), ("3huh34uu", "34630630"))
-  screen = screen_after(keys, staircase_seed)
+  screen = screen_after(keys, staircase_show)
   expect screen.contains("lay {cards}.") and screen.contains("Score -5")
 }
 
@@ -118,11 +118,11 @@ test "the coach doesn't advise a false start that has been taken back" {
 }
 
 test "the coach chose every card of a hint, whatever was laid and bought before" (
-  seed: u32,
+  number: u32,
   billing: Billing,
   choices: List<u8>,
 ) {
-  var player = Player.new(seed)
+  var player = Player.new(number)
   player.skip_to(billing)
   for choice in choices.first_items(30) {
     _ = player.press("h")
@@ -135,18 +135,18 @@ test "the coach chose every card of a hint, whatever was laid and bought before"
 }
 
 test "the coach finds a way that needs a second route, or another request's cards" {
-  (seed, keys) = each((12, "95"), (134, "pn5"))
-  [cards] = offers(screen_after("{keys}h", u32(seed)), ", lay ") else panic("there's no hint")
-  expect screen_after("{keys}{cards}", u32(seed)).contains("Bravo!")
+  (number, keys) = each((12, "95"), (134, "pn5"))
+  [cards] = offers(screen_after("{keys}h", u32(number)), ", lay ") else panic("there's no hint")
+  expect screen_after("{keys}{cards}", u32(number)).contains("Bravo!")
 }
 
 test "if no lead-in spares the other requests' cards, the coach still takes the nearest" {
-  (seed, keys, request, size, scores) = each(
+  (number, keys, request, size, scores) = each(
     (288, "pnpn374700707", "55500", 13, (14, 9)),
     (1494, "pn33773008091", "31", 6, (0, -5)),
     (40, "pn386170", "8013", 13, (0, -5)),
   )
-  var player = Player.new(u32(seed))
+  var player = Player.new(u32(number))
   expect player.press(keys).text().contains("Score {scores.0}")
   screen = player.press("h").text()
   expect screen.contains("Score {scores.1}") and screen.contains(not_all)
@@ -164,11 +164,11 @@ test "the coach passes over a nearer request, to spare the cards that the open o
 // Keeping every request in reach, or warning that she can't
 
 test "after any false start, the coach leads from the first beat through every request" (
-  seed: u32,
+  number: u32,
   billing: Billing,
   choices: List<u8>,
 ) {
-  var player = Player.new(seed)
+  var player = Player.new(number)
   player.skip_to(billing)
   player.dither(choices)
   for _ in player.game.app.act.requests {
@@ -181,8 +181,8 @@ test "after any false start, the coach leads from the first beat through every r
 }
 
 test "following the coach meets every request, where the nearest way would lose one" {
-  (seed, keys) = each((0, "pn5"), (14, "pn9"), (3, "pnpn567"))
-  var player = Player.new(u32(seed))
+  (number, keys) = each((0, "pn5"), (14, "pn9"), (3, "pnpn567"))
+  var player = Player.new(u32(number))
   _ = player.press(keys)
   expect not player.follow_the_coach()
   expect player.press("").text().count("Bravo!") == player.game.app.billing.request_count
@@ -234,11 +234,11 @@ test "at her limit, the screen says that her way may cost another request while 
 }
 
 test "the coach's advice keeps every request in reach, or else she says that they aren't" (
-  seed: u32,
+  number: u32,
   copied: u8,
   choices: [u8; 20],
 ) {
-  var player = Player.new(seed)
+  var player = Player.new(number)
   player.skip_to(each(Billing.evening, Billing.gala))
   player.stray(copied, choices)
   for choice in choices[..4] {
@@ -258,11 +258,11 @@ test "the coach's advice keeps every request in reach, or else she says that the
 }
 
 test "from anywhere, following the coach meets every request unless she warns at the outset" (
-  seed: u32,
+  number: u32,
   billing: Billing,
   choices: List<u8>,
 ) {
-  var player = Player.new(seed)
+  var player = Player.new(number)
   player.skip_to(billing)
   for choice in choices.first_items(6) { player.play(choice) }
   screen = player.press("h").text()

@@ -64,12 +64,12 @@ test "v does nothing for a show that has no best" {
 test "n deals a show that isn't in the book" {
   var player = Player.new(42)
   _ = player.press("bnpn")
-  dealt = player.game.app.seed
+  dealt = player.game.app.number
 
   // This game has the same luck, and so would deal that show again.
   player.game = Game.start(player.game.book, dealt, random.new(0))
   expect player.press("bn").text().contains("Beat 1: the barrel")
-  expect player.game.app.seed != dealt and player.game.book.shows() == [dealt]
+  expect player.game.app.number != dealt and player.game.book.numbers() == [dealt]
 }
 
 test "a long list scrolls, and Enter plays the show that's marked" {

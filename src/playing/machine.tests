@@ -10,8 +10,8 @@ pub const book_path = "shows/scrapbook"
 
 pub fn on_a_machine(story: fn()) { scenarios.run(main.main, autostart: false, story) }
 
-pub fn launch(show: Str = "", book: Str = "shows") -> HostProcess {
-  process = start_command("{show} --book {book}", has_terminal: true)
+pub fn launch(number: Str = "", book: Str = "shows") -> HostProcess {
+  process = start_command("{number} --book {book}", has_terminal: true)
   scenarios.wait(1s)
   process
 }
@@ -34,8 +34,8 @@ pub fn quit(process: HostProcess) {
   expect process.wait_for_exit(1s) == 0
 }
 
-pub fn play_and_quit(show: Str, keys: Str) -> Text {
-  process = launch(show)
+pub fn play_and_quit(number: Str, keys: Str) -> Text {
+  process = launch(number)
   screen = press(process, keys)
   quit(process)
   screen

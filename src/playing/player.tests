@@ -20,11 +20,11 @@ pub const page_down = "\x1b[6~"
 pub const home = "\x1b[H"
 pub const end = "\x1b[F"
 
-// This seed's matinee asks for 5340, which can be begun on the first beat.
-pub const market_day_seed = 0
+// This show's matinee asks for 5340, which can be begun on the first beat.
+pub const market_day_show = 0
 
 // This one asks for 630, which takes two throws to lead into.
-pub const staircase_seed = 2
+pub const staircase_show = 2
 
 // The rules, the cards, a replay, the curtain, each side's routine after it, an empty list, a list
 // with a show, a best's curtain, and the question about a show without a best and with one.
@@ -34,8 +34,8 @@ pub const to_each_scene: List<Text> = [
 
 pub data Player { game: Game, session: ui.Session }
 
-pub fn Player.new(seed: u32 = market_day_seed, size: (Int, Int) = (80, 24)) -> Player {
-  var game = Game.start(Book.new(), seed, random.new(0))
+pub fn Player.new(number: u32 = market_day_show, size: (Int, Int) = (80, 24)) -> Player {
+  var game = Game.start(Book.new(), number, random.new(0))
   game.play((edit app) => app.go_back())
   Player { game, session: ui.Session.new(size) }
 }
@@ -90,8 +90,8 @@ pub fn Player.accepted(edit self) -> List<Card> {
   accepted
 }
 
-pub fn screen_after(keys: Str, seed: u32 = market_day_seed) -> Text {
-  var player = Player.new(seed)
+pub fn screen_after(keys: Str, number: u32 = market_day_show) -> Text {
+  var player = Player.new(number)
   player.press(keys).text()
 }
 

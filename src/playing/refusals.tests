@@ -85,7 +85,8 @@ test "a second game on a book is refused, and the first plays on" with scenarios
 test "of several games that start at once on a new book, just one plays" with scenarios {
   on_a_machine(() => {
     games = simulate(only: [], () => {
-      started = List.filled_by(3, show => start_command("{show} --book shows", has_terminal: true))
+      started =
+        List.filled_by(3, number => start_command("{number} --book shows", has_terminal: true))
       scenarios.wait(30s)
       started
     })

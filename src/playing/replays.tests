@@ -1,7 +1,7 @@
 // Watching an act: as it's performed, and again after the curtain.
 import ../app { App }
 import ../helpers { cards_of }
-import ./player { Player, left, right, screen_after, staircase_seed }
+import ./player { Player, left, right, screen_after, staircase_show }
 
 test "a performance plays by itself, and scores each trick as it's completed" {
   var player = Player.new()
@@ -35,7 +35,7 @@ test "a replay tells of a rest and of the last landings, and then Space starts i
 test "the applause tells an unmet request from no trick at all" {
   to_the_end = "p{right.repeat(20)}"
   expect screen_after("534{to_the_end}").contains("Somebody coughs.")
-  expect screen_after("384900900{to_the_end}", staircase_seed).contains("a request went unmet.")
+  expect screen_after("384900900{to_the_end}", staircase_show).contains("a request went unmet.")
 }
 
 test "on every step of a replay, the strip's end mark is whole or absent" {

@@ -35,9 +35,9 @@ const list_keys: List<Text> = ["d", "y", "d", "y", "n", "\x1b", "b", down]
 // The list is open, and has more shows than fit on 17 rows. The second has a best too.
 fn player_with_a_long_list() -> Player {
   var player = Player.new(u32.max_value())
-  for show in u32.max_value() - 15..=u32.max_value() {
-    player.game.open_show(show)
-    if show == u32.max_value() - 1 { _ = player.press("pnpnpnb\r") }
+  for number in u32.max_value() - 15..=u32.max_value() {
+    player.game.open_show(number)
+    if number == u32.max_value() - 1 { _ = player.press("pnpnpnb\r") }
     _ = player.press("5")
   }
 
@@ -52,8 +52,8 @@ fn resize(process: HostProcess, size: (Int, Int)) {
 
 // The full size
 
-test "no line is cut short on a screen of 80 by 24" (seed: u32, choices: List<u8>) {
-  var player = Player.new(seed)
+test "no line is cut short on a screen of 80 by 24" (number: u32, choices: List<u8>) {
+  var player = Player.new(number)
   for choice in choices.first_items(60) {
     expect not player.press(every_key[choice % every_key.size]).text().contains("…")
   }
@@ -114,13 +114,13 @@ test "a small screen lights no unsafe card, and asks to be enlarged" {
 // Playing on a small screen
 
 test "from 60 by 17 up, the keys, the score, the hand and the advice are as on a full screen" (
-  seed: u32,
+  number: u32,
   billing: Billing,
   choices: List<u8>,
   columns: SmallColumns,
   rows: SmallRows,
 ) {
-  var full = Player.new(seed), small = Player.new(seed, (Int(columns), Int(rows)))
+  var full = Player.new(number), small = Player.new(number, (Int(columns), Int(rows)))
   full.skip_to(billing)
   small.skip_to(billing)
   for choice in choices.first_items(20) {
@@ -158,8 +158,13 @@ test "at 60 by 17, the curtain shows each act's points, the total and the best" 
   expect screen.contains("You scored 0,") and screen.contains("A new best")
 }
 
-test "any keys work on a screen of any size" (seed: u32, choices: List<u8>, columns: u8, rows: u8) {
-  var player = Player.new(seed, (columns, rows))
+test "any keys work on a screen of any size" (
+  number: u32,
+  choices: List<u8>,
+  columns: u8,
+  rows: u8,
+) {
+  var player = Player.new(number, (columns, rows))
   for choice in choices.first_items(30) {
     _ = player.press(every_key[choice % every_key.size])
     _ = player.wait(tick_length)
@@ -189,9 +194,9 @@ test "a show is dropped only by a y to a question that's on the screen, with its
     key = list_keys[choice % list_keys.size]
     (screen, before) = (player.press("").text(), player.game.book)
     _ = player.press(key)
-    for show in before.shows() {
-      if player.game.book.pages.get(show) != before.pages.get(show) {
-        expect key == "y" and screen.contains("Drop show {show}?")
+    for number in before.numbers() {
+      if player.game.book.pages.get(number) != before.pages.get(number) {
+        expect key == "y" and screen.contains("Drop show {number}?")
       }
     }
   }
@@ -199,16 +204,16 @@ test "a show is dropped only by a y to a question that's on the screen, with its
 
 test "from 60 by 17 up, the question gives the show's whole number, and y drops it" {
   var player = player_with_a_long_list()
-  (keys, show) = each(("", u32.max_value()), (down, u32.max_value() - 1))
+  (keys, number) = each(("", u32.max_value()), (down, u32.max_value() - 1))
   _ = player.press("{keys}d")
   if each(false, true) { player.game.note_save(has_worked: false) }
   for size in [(200, 60), (80, 24), (60, 24)] + List.filled_by(21, less => (80 - less, 17)) {
     player.session.resize(size)
-    expect player.press("").text().contains("Drop show {show}?")
+    expect player.press("").text().contains("Drop show {number}?")
   }
 
   _ = player.press("y")
-  expect player.game.book.unfinished(show) is none
+  expect player.game.book.unfinished(number) is none
 }
 
 test "under 60 by 17, d asks nothing, and n, Esc and q still answer a question that's open" {
@@ -222,7 +227,7 @@ test "under 60 by 17, d asks nothing, and n, Esc and q still answer a question t
   _ = player.press("y")
   answer = each("n", "\x1b", "q")
   _ = player.press(answer)
-  expect player.session.has_quit() == (answer == "q") and player.game.book.shows() == [42]
+  expect player.session.has_quit() == (answer == "q") and player.game.book.numbers() == [42]
   if answer == "q" { return }
 
   _ = player.press("d")
@@ -254,6 +259,6 @@ test "if the screen shrinks during the question, y waits until there's room" wit
     resize(process, (60, 17))
     expect screen_of(process).contains("Drop show 42?") and copy_of_book() == before
     _ = press(process, "y")
-    expect book_on_disk().shows() == []
+    expect book_on_disk().numbers() == []
   })
 }

@@ -10,12 +10,12 @@ import ../score { Score }
 
 pub fn present(edit game: Game, shown: App) {
   watching = "1-3 watch the house routine  4-6 watch yours"
-  best = (game.book.best(shown.seed) else panic("a show that's over has a best")).total
+  best = (game.book.best(shown.number) else panic("a show that's over has a best")).total
   if game.browsing is none {
     standing = if game.is_new_best { "A new best!" } else { "Your best of {best} stands." }
     draw(shown.outcomes, standing)
     key_line("{watching}  a another show  b book")
-    if ui.is_pressed(:char('a')) { game.open_show(shown.seed +% 1) }
+    if ui.is_pressed(:char('a')) { game.open_show(shown.number +% 1) }
   } else {
     draw(shown.outcomes, "This is your best.")
     key_line("{watching}  Esc back to the list")
@@ -47,9 +47,9 @@ fn draw(outcomes: [Outcome], standing: Str) {
   })
 }
 
-fn act_summary(number: Int, outcome: Outcome) {
+fn act_summary(act_number: Int, outcome: Outcome) {
   score = Score.of(outcome.act)
-  ui.label("{number}. {outcome.billing.title}", style: look.strong)
+  ui.label("{act_number}. {outcome.billing.title}", style: look.strong)
   requests = outcome.act.requests.map(request => {
     "{if score.has(request) { "★" } else { "☆" }} {board.title(request)}"
   })

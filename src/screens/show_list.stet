@@ -21,7 +21,7 @@ pub fn present(edit game: Game, columns: Size, rows: Size) {
   }
 
   key_line("↑↓ choose  Enter play  v view its best  d drop  n new show  Esc back")
-  if game.chosen_show() is some(number) and ui.is_pressed(:enter) { game.open_show(number) }
+  if game.chosen_number() is some(number) and ui.is_pressed(:enter) { game.open_show(number) }
   if ui.is_pressed(:char('v')) { game.open_chosen_best() }
   if has_room(columns, rows) and ui.is_pressed(:char('d')) { game.ask_to_drop() }
   if ui.is_pressed(:char('n')) { game.open_new_show() }
@@ -30,8 +30,8 @@ pub fn present(edit game: Game, columns: Size, rows: Size) {
 
 // Returns the position of the chosen show, which the list's keys move.
 fn draw(book: Book, chosen: Size) -> Size {
-  shows = book.shows()
-  if shows.is_empty() {
+  numbers = book.numbers()
+  if numbers.is_empty() {
     ui.column(height: :fill, padding: (2, 1), () => {
       ui.text("The scrapbook is empty. A show enters it with its first card, hint or bow.")
     })
@@ -40,7 +40,7 @@ fn draw(book: Book, chosen: Size) -> Size {
   }
 
   ui.label(row(" ", "Show", "My best against the house", ""), style: look.faint)
-  ui.list("shows", shows.size, chosen, at => ui.label(line(book, shows[at], at == chosen)))
+  ui.list("shows", numbers.size, chosen, at => ui.label(line(book, numbers[at], at == chosen)))
 }
 
 fn line(book: Book, number: u32, is_chosen: Bool) -> Text {
