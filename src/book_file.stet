@@ -1,8 +1,8 @@
 // The book as bytes: a heading, the pages, and a checksum of both.
 import bytes
 import crc
-import ./app { App }
 import ./book { Book, Page }
+import ./show { Show }
 
 const heading = "foot-juggler scrapbook\n"
 const checksum_size = 4
@@ -36,10 +36,10 @@ pub fn decode(contents: [u8]) -> Book {
 // A best's total is worked out again, so a score can't differ from the one that the player saw.
 fn is_playable(number: u32, page: Page) -> Bool {
   if page.best is some(best) {
-    over = App.resume(number, best.attempt) else return false
+    over = Show.resume(number, best.attempt) else return false
     if not best.attempt.is_finished() or over.total() != best.total { return false }
   }
 
   attempt = page.unfinished else return page.best is not none
-  not attempt.is_finished() and App.resume(number, attempt) is not none
+  not attempt.is_finished() and Show.resume(number, attempt) is not none
 }

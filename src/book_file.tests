@@ -11,10 +11,10 @@ fn sample() -> Book {
   for (number, keys) in [(42, "h34630630nnn"), (6, "n5840037037017h4")] {
     game.open_show(u32(number))
     for key in keys.bytes {
-      game.play((edit app) => match key {
-        'h' => app.ask_for_hint()
-        'n' => bow(edit app)
-        else => app.lay(key - '0')
+      game.play((edit show) => match key {
+        'h' => show.ask_for_hint()
+        'n' => bow(edit show)
+        else => show.lay(key - '0')
       })
     }
   }
@@ -26,7 +26,7 @@ test "any book that was played reads back, in its order" (choices: List<u8>) {
   var game = Game.start(sample(), 6, random.new(0))
   for choice in choices.first_items(60) {
     if choice % 11 == 10 { game.open_show(u32(choice % 3)) }
-    game.play((edit app) => make_move(edit app, choice))
+    game.play((edit show) => make_move(edit show, choice))
   }
 
   read_back = decode(encode(game.book))
@@ -98,7 +98,7 @@ const book_with_an_old_hint =
 test "a hint comes back as it was bought, and stays paid for, whatever the coach would say now" {
   book = decode(codec.from_hex(book_with_an_old_hint) else panic("it's in hex"))
   var game = Game.start(book, none, random.new(0))
-  game.play((edit app) => app.ask_for_hint())
-  expect game.app.advice()?.way.cards == cards_of("07008050500585001252512525")
-  expect game.app.points() == 9 and game.book == book
+  game.play((edit show) => show.ask_for_hint())
+  expect game.show.advice()?.way.cards == cards_of("07008050500585001252512525")
+  expect game.show.points() == 9 and game.book == book
 }

@@ -1,9 +1,9 @@
-// The show that's being played, and the scrapbook that keeps each change to it. This module knows
-// nothing about the screen or the disk.
+// The whole game: the show that's being played, and the scrapbook that keeps each change to it.
+// This module knows nothing about the screen or the disk.
 import random { Rng }
-import ./app { App }
 import ./attempt { Attempt }
 import ./book { Book, Finish, differs_only_in, loses_no_best }
+import ./show { Show }
 
 // A show that the player didn't choose gets a number that's short enough to pass on.
 const random_shows = 100_000
@@ -13,10 +13,10 @@ pub type Saving = saved | due | failed
 
 // The player is at the list, or else at the curtain of the chosen show's `best`. `to_drop` is the
 // show that the list is asking about.
-pub data Browsing { chosen: Size = 0, best: App? = none, to_drop: u32? = none }
+pub data Browsing { chosen: Size = 0, best: Show? = none, to_drop: u32? = none }
 
 pub type Game {
-  pub readonly app: App,
+  pub readonly show: Show,
   pub readonly book: Book,
   pub readonly is_new_best: Bool = false,  // of the attempt that was finished last
   pub readonly saving: Saving = :saved,
@@ -40,24 +40,24 @@ spec fn drops_nothing_unasked(before: Book, after: Book, asked: u32?) -> Bool {
 pub fn Game.start(take book: Book, number: u32?, take rng: Rng) -> Game {
   var luck = rng
   chosen = number else book.last_unfinished() else new_number(book, edit luck)
-  var app = going_on(book, chosen)
-  if book.unfinished(chosen) is none { app.open_rules() }
-  Game { app, book, rng: luck }
+  var show = going_on(book, chosen)
+  if book.unfinished(chosen) is none { show.open_rules() }
+  Game { show, book, rng: luck }
 }
 
 fn new_number(book: Book, edit rng: Rng) -> u32 { book.unplayed(u32(rng.below(random_shows))) }
 
 // The show's unfinished attempt, or else a fresh one.
-fn going_on(book: Book, number: u32) -> App {
+fn going_on(book: Book, number: u32) -> Show {
   resumed(number, book.unfinished(number) else Attempt {})
 }
 
-pub fn resumed(number: u32, attempt: Attempt) -> App {
-  App.resume(number, attempt) else panic("the book has an attempt that can't be played")
+pub fn resumed(number: u32, attempt: Attempt) -> Show {
+  Show.resume(number, attempt) else panic("the book has an attempt that can't be played")
 }
 
 pub fn Game.open_show(edit self, number: u32) {
-  (@app, @browsing) = (going_on(@book, number), none)
+  (@show, @browsing) = (going_on(@book, number), none)
 }
 
 pub fn Game.open_new_show(edit self) { @open_show(new_number(@book, edit @rng)) }
@@ -86,14 +86,14 @@ pub fn Game.number_to_drop(self) -> u32? { (try @browsing).to_drop }
 
 pub fn Game.ask_to_drop(edit self) {
   claim @number_to_drop() == (old self).chosen_number()
-  claim @app == old @app and identical(@book, old @book)
+  claim @show == old @show and identical(@book, old @book)
 
   number = @chosen_number()
   if edit @browsing is some(open) { open.to_drop = number }
 }
 
 pub fn Game.cancel_drop(edit self) {
-  claim @number_to_drop() is none and @app == old @app and identical(@book, old @book)
+  claim @number_to_drop() is none and @show == old @show and identical(@book, old @book)
 
   if edit @browsing is some(open) { open.to_drop = none }
 }
@@ -103,10 +103,10 @@ pub fn Game.confirm_drop(edit self) {
     @book.unfinished(asked) is none and differs_only_in(asked, old @book, @book)
   }
 
-  claim if (old self).number_to_drop() == old @app.number {
-    @app.number == old @app.number and @app.attempt() == Attempt {}
+  claim if (old self).number_to_drop() == old @show.number {
+    @show.number == old @show.number and @show.attempt() == Attempt {}
   } else {
-    @app == old @app
+    @show == old @show
   }
 
   some(Browsing { chosen, to_drop: some(number), .. }) = @browsing else return
@@ -116,25 +116,25 @@ pub fn Game.confirm_drop(edit self) {
   }
 
   // Otherwise its next move would put the dropped cards back in the book.
-  if @app.number == number { @app = App.new(number) }
+  if @show.number == number { @show = Show.new(number) }
   last_line = max(@book.pages.size - 1, 0)
   @browsing = Browsing { chosen: min(chosen, last_line) }
 }
 
 // The show that's on the screen, or none at the list.
-pub fn Game.on_screen(self) -> App? {
-  if @browsing is some(open) { open.best } else { @app }
+pub fn Game.on_screen(self) -> Show? {
+  if @browsing is some(open) { open.best } else { @show }
 }
 
 // Makes a move in the show that's on the screen. Every move goes through here, so the book can't
 // miss a change.
-pub fn Game.play(edit self, move: fn(edit App)) {
+pub fn Game.play(edit self, move: fn(edit Show)) {
   // Looking through the book changes nothing.
-  claim if old @browsing is not none { @app == old @app and identical(@book, old @book) }
+  claim if old @browsing is not none { @show == old @show and identical(@book, old @book) }
 
   // A change is in the book, unless it finishes the attempt.
-  claim if @app.attempt() != (old @app).attempt() and not @app.attempt().is_finished() {
-    @book.unfinished(@app.number) == @app.attempt()
+  claim if @show.attempt() != (old @show).attempt() and not @show.attempt().is_finished() {
+    @book.unfinished(@show.number) == @show.attempt()
   }
 
   if edit @browsing is some(open) {
@@ -142,16 +142,16 @@ pub fn Game.play(edit self, move: fn(edit App)) {
     return
   }
 
-  before = @app.attempt()
-  move(edit @app)
-  attempt = @app.attempt()
+  before = @show.attempt()
+  move(edit @show)
+  attempt = @show.attempt()
   if attempt == before { return }
 
   @saving = :due
   if attempt.is_finished() {
-    @is_new_best = @book.keep_finished(@app.number, Finish { attempt, total: @app.total() })
+    @is_new_best = @book.keep_finished(@show.number, Finish { attempt, total: @show.total() })
   } else {
-    @book.keep_unfinished(@app.number, attempt)
+    @book.keep_unfinished(@show.number, attempt)
   }
 }
 

@@ -1,6 +1,6 @@
 import ./act { Act, Hand }
-import ./app { App }
 import ./routine { Card, Routine }
+import ./show { Show }
 import ./trick { Trick }
 
 // Reads cards as jugglers write them, such as "5340".
@@ -43,18 +43,18 @@ pub fn act_of(beats: Size, hand: Str, requests: [Str] = [], laid: Str = "") -> A
 }
 
 // Makes one move, which is most often to lay one of the safe cards. It does nothing at the curtain.
-pub fn make_move(edit app: App, choice: u8) {
-  if app.scene is :curtain { return }
-  safe = app.act.safe_cards()
+pub fn make_move(edit show: Show, choice: u8) {
+  if show.scene is :curtain { return }
+  safe = show.act.safe_cards()
   match choice % 10 {
-    0 => bow(edit app)
-    1 | 2 => app.ask_for_hint()
-    3 | 4 => app.take_back()
-    else => if not safe.is_empty() { app.lay(safe[choice / 10 % safe.size]) }
+    0 => bow(edit show)
+    1 | 2 => show.ask_for_hint()
+    3 | 4 => show.take_back()
+    else => if not safe.is_empty() { show.lay(safe[choice / 10 % safe.size]) }
   }
 }
 
-pub fn bow(edit app: App) {
-  app.perform()
-  app.take_bow()
+pub fn bow(edit show: Show) {
+  show.perform()
+  show.take_bow()
 }

@@ -1,12 +1,12 @@
 // The first line of every screen: any warnings, the title and the score.
 import extra/term_ui as ui
 import ./act { Act }
-import ./app { App }
 import ./game { Game }
 import ./look
 import ./repertoire { Billing }
 import ./score { Score }
 import ./screen_size { full_columns, full_rows }
+import ./show { Show }
 
 const enlarge = "Enlarge to {full_columns}x{full_rows}"
 const not_saved = "Not saved"
@@ -23,7 +23,7 @@ pub fn draw(game: Game, columns: Size, rows: Size) {
     is_small = screen_size.is_small(columns, rows)
     if is_small { ui.label("{enlarge}.", style: look.warning) }
     match game.on_screen() {
-      some(app) => scene_title(app, is_small)
+      some(show) => scene_title(show, is_small)
       none => ui.label("Your scrapbook", style: look.strong)
     }
   })
@@ -41,19 +41,20 @@ fn warnings_alone(game: Game, columns: Size) {
   }
 }
 
-fn scene_title(app: App, is_small: Bool) {
-  match app.scene {
+fn scene_title(show: Show, is_small: Bool) {
+  match show.scene {
     :rules => ui.label("The Foot Juggler's Cards", style: look.strong)
     :cards => {
-      if not is_small { ui.label("Show {app.number}", style: look.strong) }
-      header(app.billing, app.house, "Score {app.points()}")
+      if not is_small { ui.label("Show {show.number}", style: look.strong) }
+      header(show.billing, show.house, "Score {show.points()}")
     }
     :performance(playing) =>
-      header(app.billing, app.house, "Score {app.points_for(playing.so_far())}")
-    :curtain => ui.label("The curtain falls on show {app.number}", style: look.strong, width: :fill)
+      header(show.billing, show.house, "Score {show.points_for(playing.so_far())}")
+    :curtain =>
+      ui.label("The curtain falls on show {show.number}", style: look.strong, width: :fill)
     :encore(:house, billing, playing) => header(billing, playing.so_far(), "The house routine")
     :encore(:player, billing, playing) => {
-      outcome = app.outcomes[Int(billing)]
+      outcome = show.outcomes[Int(billing)]
       header(billing, outcome.house, "Score {outcome.points_for(playing.so_far())}")
     }
   }

@@ -1,6 +1,5 @@
 // Chooses the screen. Each has a module in screens/, which draws it and handles its keys.
 import extra/term_ui as ui
-import ./app { App }
 import ./game { Game }
 import ./screens/card_table
 import ./screens/curtain
@@ -8,6 +7,7 @@ import ./screens/drop_question
 import ./screens/rules
 import ./screens/show_list
 import ./screens/theater
+import ./show { Show }
 import ./top_line
 
 // This runs again after every key or timer, so change the state only inside a handler, such as
@@ -17,8 +17,8 @@ pub fn present(edit game: Game) {
 
   ui.with_size((columns, rows) => {
     top_line.draw(game, columns, rows)
-    if game.on_screen() is some(app) {
-      present_scene(edit game, app, columns)
+    if game.on_screen() is some(show) {
+      present_scene(edit game, show, columns)
     } else {
       show_list.present(edit game, columns, rows)
     }
@@ -27,12 +27,13 @@ pub fn present(edit game: Game) {
   if ui.is_pressed(:char('q')) { ui.quit() }
 }
 
-fn present_scene(edit game: Game, shown: App, columns: Size) {
+fn present_scene(edit game: Game, shown: Show, columns: Size) {
   match shown.scene {
-    :rules => game.play((edit app) => rules.present(edit app))
+    :rules => game.play((edit show) => rules.present(edit show))
     :cards => card_table.present(edit game, shown, columns)
-    :performance(playing) => game.play((edit app) => theater.present_performance(edit app, playing))
+    :performance(playing) =>
+      game.play((edit show) => theater.present_performance(edit show, playing))
     :curtain => curtain.present(edit game, shown)
-    :encore(_, _, playing) => game.play((edit app) => theater.present_encore(edit app, playing))
+    :encore(_, _, playing) => game.play((edit show) => theater.present_encore(edit show, playing))
   }
 }

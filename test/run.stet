@@ -3,10 +3,10 @@ import exec
 import settings
 import tasks
 import extra/tui
-import /src/app { App }
 import /src/book { Book, Finish }
 import /src/repertoire { Billing }
 import /src/shelf { Shelf }
+import /src/show { Show }
 
 // What to type, and what the screen should then show. The last act fills the longest strip.
 const show_42: List<(Text, Text)> = [
@@ -89,14 +89,14 @@ fn hold_a_book_until_killed() {
 fn finished_shows(count: u32) -> Book {
   var book = Book.new()
   for number in 0..count {
-    var app = App.new(number)
+    var show = Show.new(number)
     for _ in Billing.all {
-      for card in app.house.routine.cards() { app.lay(card) }
-      app.perform()
-      app.take_bow()
+      for card in show.house.routine.cards() { show.lay(card) }
+      show.perform()
+      show.take_bow()
     }
 
-    _ = book.keep_finished(number, Finish { attempt: app.attempt(), total: app.total() })
+    _ = book.keep_finished(number, Finish { attempt: show.attempt(), total: show.total() })
   }
 
   book

@@ -13,7 +13,7 @@ type Rows = Int where 17 <= it <= 80
 fn laid_after(keys: Str) -> List<Int> {
   var player = Player.new()
   _ = player.press(keys)
-  player.game.app.act.routine.cards().map(card => Int(card))
+  player.game.show.act.routine.cards().map(card => Int(card))
 }
 
 // The word under each card of the hand, from 0 to 9. A card takes six columns.
@@ -69,7 +69,7 @@ test "in every scene, Backspace does just what u does, however the terminal send
   var player = Player.new(12), with_u = Player.new(12)
   (_, _) = (player.press(keys), with_u.press(keys))
   expect player.press(each("\x7f", "\x08")).text() == with_u.press("u").text()
-  expect (player.game.app, player.game.book) == (with_u.game.app, with_u.game.book)
+  expect (player.game.show, player.game.book) == (with_u.game.show, with_u.game.book)
 }
 
 test "Backspace takes a card back, whether it's sent as Ctrl-H or as byte 127" with scenarios {
@@ -95,9 +95,9 @@ test "the highlighted cards are just those that the game accepts" (
   player.skip_to(each(Billing.all))
   for choice in choices.first_items(40) {
     accepted = cards_of("0123456789").filter(card => {
-      var trial = copy player.game.app
+      var trial = copy player.game.show
       trial.lay(card)
-      trial.act.routine.beat() > player.game.app.act.routine.beat()
+      trial.act.routine.beat() > player.game.show.act.routine.beat()
     })
 
     for size in [(Int(columns), Int(rows)), (80, 24)] {
@@ -112,15 +112,15 @@ test "the highlighted cards are just those that the game accepts" (
 test "on every beat of a show, a card is highlighted just when its key lays it" {
   var player = Player.new(42, each((60, 17), (80, 24), (200, 60)))
   for billing in Billing.all {
-    expect player.game.app.billing == billing
-    for card in player.game.app.house.routine.cards() {
+    expect player.game.show.billing == billing
+    for card in player.game.show.house.routine.cards() {
       expect player.highlighted() == player.accepted()
       _ = player.press("h{right}")
-      expect player.highlighted() == player.game.app.act.safe_cards()
+      expect player.highlighted() == player.game.show.act.safe_cards()
       _ = player.press("{card}")
     }
 
-    expect player.game.app.act.is_full() and player.highlighted() == [] and player.accepted() == []
+    expect player.game.show.act.is_full() and player.highlighted() == [] and player.accepted() == []
     _ = player.press("pn")
   }
 }

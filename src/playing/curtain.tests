@@ -12,7 +12,7 @@ test "a show has three acts, and ends with their points" (number: u32) {
     expect player.press("").text().contains(billing.title)
     player.copy_the_house()
     expect player.press("").text().contains("The strip is full.")
-    total += Score.of(player.game.app.house).total()
+    total += Score.of(player.game.show.house).total()
     _ = player.press("pn")
   }
 

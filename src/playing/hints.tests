@@ -17,14 +17,14 @@ fn Player.dither(edit self, choices: [u8]) {
     if choice % 7 == 6 { _ = @press("u") } else { @play(choice / 3) }
   }
 
-  _ = @press("u".repeat(@game.app.act.routine.beat()))
+  _ = @press("u".repeat(@game.show.act.routine.beat()))
 }
 
 // Lays some of the house routine and then random cards, until the model is quick enough.
 fn Player.stray(edit self, copied: u8, choices: [u8]) {
-  _ = @press(board.digits(@game.app.house.routine.cards()[..copied % 12]))
+  _ = @press(board.digits(@game.show.house.routine.cards()[..copied % 12]))
   for choice in choices {
-    if model.spare_beats(@game.app.act) <= 5 { return }
+    if model.spare_beats(@game.show.act) <= 5 { return }
     @play(choice)
   }
 }
@@ -32,7 +32,7 @@ fn Player.stray(edit self, copied: u8, choices: [u8]) {
 // Presses h and lays what she advises, once for each request. Returns whether she gave a warning.
 fn Player.follow_the_coach(edit self) -> Bool {
   var was_warned = false
-  for _ in @game.app.act.requests {
+  for _ in @game.show.act.requests {
     screen = @press("h").text()
     if has_warning(screen) { was_warned = true }
     if advised(screen) is some(cards) { _ = @press(cards) }
@@ -74,8 +74,8 @@ test "typing the cards of a hint or a ready request earns a Bravo" (
     for cards in offers(screen, ", lay ") + offers(screen, "ready: ") {
       var trial = Player { game: player.game, session: ui.Session.new((80, 24)) }
       expect trial.press(cards).text().count("Bravo!") > screen.count("Bravo!")
-      expect trial.game.app.act.routine.cards()
-        == player.game.app.act.routine.cards() + cards_of(cards)
+      expect trial.game.show.act.routine.cards()
+        == player.game.show.act.routine.cards() + cards_of(cards)
     }
 
     if choice % 5 == 4 { _ = player.press("u") } else { player.play(choice) }
@@ -128,8 +128,8 @@ test "the coach chose every card of a hint, whatever was laid and bought before"
     _ = player.press("h")
     if choice % 3 == 0 { _ = player.press("uu") } else { player.play(choice) }
     for cards in offers(player.press("").text(), ", lay ") {
-      expect routes_advised(player.game.app.act)
-        .has(player.game.app.act.routine.cards() + cards_of(cards))
+      expect routes_advised(player.game.show.act)
+        .has(player.game.show.act.routine.cards() + cards_of(cards))
     }
   }
 }
@@ -171,7 +171,7 @@ test "after any false start, the coach leads from the first beat through every r
   var player = Player.new(number)
   player.skip_to(billing)
   player.dither(choices)
-  for _ in player.game.app.act.requests {
+  for _ in player.game.show.act.requests {
     screen = player.press("h").text()
     advice = offers(screen, ", lay ") + offers(screen, "ready: ")
     if advice.first() is some(cards) { _ = player.press(cards) }
@@ -185,7 +185,7 @@ test "following the coach meets every request, where the nearest way would lose 
   var player = Player.new(u32(number))
   _ = player.press(keys)
   expect not player.follow_the_coach()
-  expect player.press("").text().count("Bravo!") == player.game.app.billing.request_count
+  expect player.press("").text().count("Bravo!") == player.game.show.billing.request_count
 }
 
 test "of two ready requests, the coach names the one that keeps the rest, for nothing" {
@@ -244,11 +244,11 @@ test "the coach's advice keeps every request in reach, or else she says that the
   for choice in choices[..4] {
     var trial = Player { game: player.game, session: ui.Session.new((80, 24)) }
     screen = trial.press("h").text()
-    is_possible = model.can_meet_all(trial.game.app.act)
+    is_possible = model.can_meet_all(trial.game.show.act)
     if advised(screen) is some(cards) {
       _ = trial.press(cards)
       expect screen.contains(not_all) == not is_possible
-      expect has_warning(screen) or model.can_meet_all(trial.game.app.act)
+      expect has_warning(screen) or model.can_meet_all(trial.game.show.act)
     } else {
       expect not is_possible or screen.contains("Every request is met.")
     }

@@ -45,7 +45,7 @@ test "v opens the best attempt's curtain, where either side can be watched, and 
   _ = player.press("34630630pnpnpnb\r346306307pnpnpnb\r7")
   list = player.press("b").text()
   expect listed(list) == ["> 42 43 against 366, 1 of 6 requests unfinished: act 1, 1 card"]
-  (app, book) = (player.game.app, player.game.book)
+  (show, book) = (player.game.show, player.game.book)
   best = player.press("v").text()
   expect best.contains("You     43   34630630\n") and not best.contains("A new best")
   for (key, ending) in [("1", "The house routine"), ("4", "Score 43")] {
@@ -54,7 +54,7 @@ test "v opens the best attempt's curtain, where either side can be watched, and 
   }
 
   expect player.press("ahpn{each("\x1b", "b")}").text() == list
-  expect (player.game.app, player.game.book) == (app, book)
+  expect (player.game.show, player.game.book) == (show, book)
 }
 
 test "v does nothing for a show that has no best" {
@@ -64,12 +64,12 @@ test "v does nothing for a show that has no best" {
 test "n deals a show that isn't in the book" {
   var player = Player.new(42)
   _ = player.press("bnpn")
-  dealt = player.game.app.number
+  dealt = player.game.show.number
 
   // This game has the same luck, and so would deal that show again.
   player.game = Game.start(player.game.book, dealt, random.new(0))
   expect player.press("bn").text().contains("Beat 1: the barrel")
-  expect player.game.app.number != dealt and player.game.book.numbers() == [dealt]
+  expect player.game.show.number != dealt and player.game.book.numbers() == [dealt]
 }
 
 test "a long list scrolls, and Enter plays the show that's marked" {

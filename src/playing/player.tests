@@ -36,7 +36,7 @@ pub data Player { game: Game, session: ui.Session }
 
 pub fn Player.new(number: u32 = market_day_show, size: (Int, Int) = (80, 24)) -> Player {
   var game = Game.start(Book.new(), number, random.new(0))
-  game.play((edit app) => app.go_back())
+  game.play((edit show) => show.go_back())
   Player { game, session: ui.Session.new(size) }
 }
 
@@ -56,17 +56,17 @@ pub fn Player.wait(edit self, time: Duration) -> Frame {
 
 // Lays the safe card that `choice` picks, or takes one back if there's none.
 pub fn Player.play(edit self, choice: u8) {
-  safe = @game.app.act.safe_cards()
+  safe = @game.show.act.safe_cards()
   _ = @press(if safe.is_empty() { "u" } else { "{safe[choice % safe.size]}" })
 }
 
 pub fn Player.skip_to(edit self, billing: Billing) {
   _ = @press("pn".repeat(Int(billing)))
-  expect @game.app.billing == billing
+  expect @game.show.billing == billing
 }
 
 pub fn Player.copy_the_house(edit self) {
-  _ = @press(board.digits(@game.app.house.routine.cards()))
+  _ = @press(board.digits(@game.show.house.routine.cards()))
 }
 
 pub fn Player.highlighted(edit self) -> List<Card> {
@@ -76,15 +76,15 @@ pub fn Player.highlighted(edit self) -> List<Card> {
 // Presses each digit in turn, and takes back those that were laid.
 pub fn Player.accepted(edit self) -> List<Card> {
   var accepted = List<Card>()
-  before = @game.app.act
+  before = @game.show.act
   for card in 0..=9 {
     _ = @press("{card}")
-    if @game.app.act.routine.cards() == before.routine.cards() + [card] {
+    if @game.show.act.routine.cards() == before.routine.cards() + [card] {
       accepted.push(card)
       _ = @press("u")
     }
 
-    expect @game.app.act == before
+    expect @game.show.act == before
   }
 
   accepted

@@ -1,6 +1,6 @@
 // Watching an act: as it's performed, and again after the curtain.
-import ../app { App }
 import ../helpers { cards_of }
+import ../show { Show }
 import ./player { Player, left, right, screen_after, staircase_show }
 
 test "a performance plays by itself, and scores each trick as it's completed" {
@@ -56,7 +56,7 @@ test "after the curtain, the house routines can be watched and another show begu
   expect player.wait(17s).text().contains("The audience is on its feet!")
   expect player.press("n\x1b").text().contains("The curtain falls on show 0")
   _ = player.press("a")
-  expect player.game.app == App.new(1)
+  expect player.game.show == Show.new(1)
 }
 
 test "4, 5 and 6 replay my own acts to their scores, after hints" {
@@ -66,7 +66,7 @@ test "4, 5 and 6 replay my own acts to their scores, after hints" {
   for at, (cards, points) in [("346306306", 44), ("3581308130", 49), ("5", 0)] {
     top = player.press("{at + 4}{right.repeat(30)}").text().lines()[0].trim_end()
     expect top.starts_with("Act {at + 1} of 3") and top.ends_with("Score {points}")
-    expect player.game.app.scene is :encore(_, _, playing)
+    expect player.game.show.scene is :encore(_, _, playing)
       and playing.act.routine.cards() == cards_of(cards)
     expect player.press("n\x1b").text() == curtain_text
   }

@@ -126,7 +126,7 @@ test "from 60 by 17 up, the keys, the score, the hand and the advice are as on a
   for choice in choices.first_items(20) {
     keys = every_key[choice % every_key.size] + if choice % 3 == 0 { "h" } else { "" }
     expect essentials(small.press(keys).text()) == essentials(full.press(keys).text())
-    expect (small.game.app, small.game.book) == (full.game.app, full.game.book)
+    expect (small.game.show, small.game.book) == (full.game.show, full.game.book)
   }
 }
 
@@ -175,11 +175,11 @@ test "the keys work on a screen with no room at all, except those of a drop" {
   var player = Player.new(12, each((0, 0), (1, 1), (80, 0), (0, 24))), full = Player.new(12)
   for key in "?\r95hupnpnpn2\x1bapnb".chars.map(c => "{c}") + [down, "v", "\x1b", "\r", "pnb"] {
     (_, _) = (player.press("{key}"), full.press("{key}"))
-    expect (player.game.app, player.game.book) == (full.game.app, full.game.book)
+    expect (player.game.show, player.game.book) == (full.game.show, full.game.book)
   }
 
   _ = player.press("dy")
-  expect (player.game.app, player.game.book) == (full.game.app, full.game.book)
+  expect (player.game.show, player.game.book) == (full.game.show, full.game.book)
 }
 
 // Room for the question about a drop

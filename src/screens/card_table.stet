@@ -1,7 +1,6 @@
 // The screen on which the cards are laid.
 import extra/term_ui as ui
 import ../act { Act }
-import ../app { App, hint_price }
 import ../arcs
 import ../board
 import ../coach_lines
@@ -10,55 +9,56 @@ import ../hand
 import ../keys { is_backspace_pressed, is_digit_pressed, key_line }
 import ../look
 import ../routine { foot_on, highest_card, long_flight }
+import ../show { Show, hint_price }
 import ../stage
 import ../strip { Window }
 
-pub fn present(edit game: Game, app: App, columns: Size) {
-  draw(app, columns)
-  game.play((edit played) => card_keys(edit played))
+pub fn present(edit game: Game, shown: Show, columns: Size) {
+  draw(shown, columns)
+  game.play((edit show) => card_keys(edit show))
   if ui.is_pressed(:char('b')) { game.open_list() }
 }
 
-fn card_keys(edit app: App) {
+fn card_keys(edit show: Show) {
   for card in 0..=highest_card {
-    if is_digit_pressed(card) { app.lay(card) }
+    if is_digit_pressed(card) { show.lay(card) }
   }
 
-  if ui.is_pressed(:left) { app.move_pick(-1) }
-  if ui.is_pressed(:right) { app.move_pick(1) }
-  if ui.is_pressed(:char('u')) or is_backspace_pressed() { app.take_back() }
-  if ui.is_pressed(:char('h')) { app.ask_for_hint() }
-  if ui.is_pressed(:char('?')) { app.open_rules() }
-  if ui.is_pressed(:char('p')) { app.perform() }
+  if ui.is_pressed(:left) { show.move_pick(-1) }
+  if ui.is_pressed(:right) { show.move_pick(1) }
+  if ui.is_pressed(:char('u')) or is_backspace_pressed() { show.take_back() }
+  if ui.is_pressed(:char('h')) { show.ask_for_hint() }
+  if ui.is_pressed(:char('?')) { show.open_rules() }
+  if ui.is_pressed(:char('p')) { show.perform() }
   if ui.is_pressed(:enter) or ui.is_pressed(:char(' ')) {
-    if app.picked() is some(card) { app.lay(card) }
+    if show.picked() is some(card) { show.lay(card) }
   }
 }
 
-fn draw(app: App, columns: Size) {
-  board.draw(app.act, app.advice()?.warning.map(kind => coach_lines.warning(kind)))
+fn draw(show: Show, columns: Size) {
+  board.draw(show.act, show.advice()?.warning.map(kind => coach_lines.warning(kind)))
   ui.canvas((edit frame) => {
-    window = Window.around(app.act.routine.beat(), frame.columns)
-    arcs.draw_plan(edit frame, app.act.routine, app.picked(), window)
+    window = Window.around(show.act.routine.beat(), frame.columns)
+    arcs.draw_plan(edit frame, show.act.routine, show.picked(), window)
   })
 
   ui.canvas(height: :fixed(strip.height), (edit frame) => {
-    strip.draw(edit frame, app.act, Window.around(app.act.routine.beat(), frame.columns))
+    strip.draw(edit frame, show.act, Window.around(show.act.routine.beat(), frame.columns))
   })
 
   ui.row(height: :fixed(stage.height), () => {
     ui.column(width: :fixed(min(hand.width + 1, columns)), () => {
-      ui.label(prompt(app.act))
+      ui.label(prompt(show.act))
       ui.canvas(height: :fixed(hand.height), (edit frame) => {
-        hand.draw(edit frame, app.act, app.picked())
+        hand.draw(edit frame, show.act, show.picked())
       })
 
-      notice_line(app)
+      notice_line(show)
     })
 
     if columns > hand.width + stage.width {
       ui.canvas(width: :fixed(stage.width), (edit frame) => {
-        stage.draw(edit frame, app.act.routine, F64(app.act.routine.beat()))
+        stage.draw(edit frame, show.act.routine, F64(show.act.routine.beat()))
       })
     }
   })
@@ -83,14 +83,14 @@ fn prompt(act: Act) -> Text {
   "Beat {beat + 1}: the {prop.name} is on her {foot_on(beat).name} foot. {need}"
 }
 
-fn notice_line(app: App) {
-  match app.notice {
+fn notice_line(show: Show) {
+  match show.notice {
     some(:refused(card, refusal)) =>
-      ui.label(hand.explain(app.act, card, refusal), style: look.warning)
+      ui.label(hand.explain(show.act, card, refusal), style: look.warning)
     some(:no_way) => ui.label(coach_lines.no_way)
     some(:ready(free)) => ui.label(coach_lines.ready(free.way))
     some(:nothing_to_hint) => ui.label(coach_lines.nothing_to_hint)
-    none if app.advice() is some(hint) => ui.label(coach_lines.hint(hint.way))
+    none if show.advice() is some(hint) => ui.label(coach_lines.hint(hint.way))
     none => ui.label("")
   }
 }

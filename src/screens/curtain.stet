@@ -1,14 +1,14 @@
 // The screen at the end of a show, which sets each act beside the house routine.
 import extra/term_ui as ui
-import ../app { App, Outcome }
 import ../board
 import ../game { Game }
 import ../keys { is_digit_pressed, key_line }
 import ../look
 import ../repertoire { Billing }
 import ../score { Score }
+import ../show { Show, Outcome }
 
-pub fn present(edit game: Game, shown: App) {
+pub fn present(edit game: Game, shown: Show) {
   watching = "1-3 watch the house routine  4-6 watch yours"
   best = (game.book.best(shown.number) else panic("a show that's over has a best")).total
   if game.browsing is none {
@@ -24,8 +24,8 @@ pub fn present(edit game: Game, shown: App) {
 
   if ui.is_pressed(:char('b')) { game.open_list() }
   for billing in Billing.all {
-    if is_digit_pressed(Int(billing) + 1) { game.play((edit app) => app.watch(:house, billing)) }
-    if is_digit_pressed(Int(billing) + 4) { game.play((edit app) => app.watch(:player, billing)) }
+    if is_digit_pressed(Int(billing) + 1) { game.play((edit show) => show.watch(:house, billing)) }
+    if is_digit_pressed(Int(billing) + 4) { game.play((edit show) => show.watch(:player, billing)) }
   }
 }
 

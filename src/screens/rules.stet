@@ -1,17 +1,17 @@
 // The page that explains the game. It has to fit in 80 columns and 22 rows, under its title.
 import extra/term_ui as ui
 import extra/tui { Key, Style }
-import ../app { App }
 import ../keys { key_line }
 import ../look
 import ../routine { Prop, long_flight }
 import ../score { full_strip_bonus, request_bonus }
+import ../show { Show }
 
-pub fn present(edit app: App) {
+pub fn present(edit show: Show) {
   draw()
   key_line("Enter play")
   for key in [Key.enter, :escape, :char(' '), :char('?')] {
-    if ui.is_pressed(key) { app.go_back() }
+    if ui.is_pressed(key) { show.go_back() }
   }
 }
 

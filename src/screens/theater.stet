@@ -1,12 +1,12 @@
 // The screen for a replay: the juggler on her stage, beside the arcs that her throws trace.
 import extra/term_ui as ui
-import ../app { App }
 import ../arcs
 import ../board
 import ../keys { key_line }
 import ../replay { Replay, tick_length }
 import ../routine { foot_on }
 import ../score { Score }
+import ../show { Show }
 import ../stage
 import ../strip { Window }
 
@@ -16,30 +16,30 @@ const stage_width = 26
 const strip_lag = 5
 
 // The act that's being played, which n ends.
-pub fn present_performance(edit app: App, playing: Replay) {
+pub fn present_performance(edit show: Show, playing: Replay) {
   draw(playing)
-  next = if app.billing is :gala { "end the show" } else { "next act" }
+  next = if show.billing is :gala { "end the show" } else { "next act" }
   key_line("{key_help(playing)}  Esc back to the cards  n {next}")
-  replay_keys(edit app)
-  if ui.is_pressed(:char('n')) { app.take_bow() }
+  replay_keys(edit show)
+  if ui.is_pressed(:char('n')) { show.take_bow() }
 }
 
 // An act that's watched from the curtain.
-pub fn present_encore(edit app: App, playing: Replay) {
+pub fn present_encore(edit show: Show, playing: Replay) {
   draw(playing)
   key_line("{key_help(playing)}  Esc back")
-  replay_keys(edit app)
+  replay_keys(edit show)
 }
 
-fn replay_keys(edit app: App) {
-  app.control_replay((edit playing) => {
+fn replay_keys(edit show: Show) {
+  show.control_replay((edit playing) => {
     if playing.is_running() and ui.every("replay", tick_length) { playing.advance() }
     if ui.is_pressed(:char(' ')) { playing.toggle() }
     if ui.is_pressed(:left) { playing.step_back() }
     if ui.is_pressed(:right) { playing.step_forward() }
   })
 
-  if ui.is_pressed(:escape) { app.go_back() }
+  if ui.is_pressed(:escape) { show.go_back() }
 }
 
 fn key_help(playing: Replay) -> Text {

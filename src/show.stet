@@ -1,5 +1,5 @@
-// The state of the game, and what the player can do to it. This module knows nothing about the
-// screen.
+// One show as it's being played, and the moves that the player can make in it. This module knows
+// nothing about the screen or the scrapbook.
 import ./act { Act, Refusal, follows, is_playable }
 import ./advice { Advice, Warning, advise, ready_ways }
 import ./attempt { Attempt, Bow, Hint }
@@ -36,7 +36,7 @@ fn points_after_hints(act: Act, hints_bought: Size) -> Int {
   Score.of(act).total() - hint_price * hints_bought
 }
 
-pub type App {
+pub type Show {
   pub readonly number: u32,
   pub readonly scene: Scene = :cards,
   pub readonly outcomes: List<Outcome> = [],
@@ -48,16 +48,16 @@ pub type App {
   hints: List<Hint> = [],  // those bought in this act
 }
 
-pub fn App.new(number: u32) -> App { App.opening(number, :matinee, []) }
+pub fn Show.new(number: u32) -> Show { Show.opening(number, :matinee, []) }
 
-fn App.opening(number: u32, billing: Billing, take outcomes: List<Outcome>) -> App {
+fn Show.opening(number: u32, billing: Billing, take outcomes: List<Outcome>) -> Show {
   deal = dealer.deal_in_show(number, billing)
-  App { number, outcomes, billing, act: deal.act, house: deal.house }
+  Show { number, outcomes, billing, act: deal.act, house: deal.house }
 }
 
-fn App.is_over(self) -> Bool { @outcomes.size >= Billing.all.size }
+fn Show.is_over(self) -> Bool { @outcomes.size >= Billing.all.size }
 
-pub fn App.attempt(self) -> Attempt {
+pub fn Show.attempt(self) -> Attempt {
   bows = @outcomes.map(outcome => outcome.bow())
   if @is_over() { return Attempt { bows } }
   Attempt { bows, cards: @act.routine.cards(), hints: @hints }
@@ -65,26 +65,26 @@ pub fn App.attempt(self) -> Attempt {
 
 // Deals the show and lays the attempt's cards again, which ends at the cards or at the curtain.
 // Returns none if the attempt couldn't have been played.
-pub fn App.resume(number: u32, attempt: Attempt) -> App? {
+pub fn Show.resume(number: u32, attempt: Attempt) -> Show? {
   // Going on changes no card, and forgets no hint.
-  claim if result is some(app) { app.number == number and app.attempt() == attempt }
+  claim if result is some(show) { show.number == number and show.attempt() == attempt }
 
-  var app = App.new(number)
+  var show = Show.new(number)
   for at, bow in attempt.bows {
-    invariant app.number == number
-      and app.outcomes.map(outcome => outcome.bow()) == attempt.bows[..at]
-    invariant app.is_over() or app.act.routine.steps.is_empty()
+    invariant show.number == number
+      and show.outcomes.map(outcome => outcome.bow()) == attempt.bows[..at]
+    invariant show.is_over() or show.act.routine.steps.is_empty()
 
-    if app.is_over() { return none }
-    app.act = try app.act.after(bow.cards)
-    app.end_act(bow.hints_bought)
+    if show.is_over() { return none }
+    show.act = try show.act.after(bow.cards)
+    show.end_act(bow.hints_bought)
   }
 
-  if app.is_over() and not (attempt.cards.is_empty() and attempt.hints.is_empty()) { return none }
-  if not attempt.hints.all(hint => is_sound(hint, app.act)) { return none }
-  app.act = try app.act.after(attempt.cards)
-  app.hints = attempt.hints
-  app
+  if show.is_over() and not (attempt.cards.is_empty() and attempt.hints.is_empty()) { return none }
+  if not attempt.hints.all(hint => is_sound(hint, show.act)) { return none }
+  show.act = try show.act.after(attempt.cards)
+  show.hints = attempt.hints
+  show
 }
 
 // The hint's route can be laid from the first beat of `dealt`, and meets one of its requests.
@@ -96,7 +96,7 @@ fn is_sound(hint: Hint, dealt: Act) -> Bool {
 }
 
 // The card that Enter would lay: the first safe one from the cursor on, or else the highest.
-pub fn App.picked(self) -> Card? {
+pub fn Show.picked(self) -> Card? {
   claim if result is some(card) { is_playable(@act, card) }
 
   safe = @act.safe_cards()
@@ -104,7 +104,7 @@ pub fn App.picked(self) -> Card? {
 }
 
 // Moves the cursor this many safe cards to the right, going round at the ends.
-pub fn App.move_pick(edit self, steps: Int) {
+pub fn Show.move_pick(edit self, steps: Int) {
   safe = @act.safe_cards()
   picked = @picked() else return
   at = safe.find(picked) else panic("the picked card is safe")
@@ -112,29 +112,29 @@ pub fn App.move_pick(edit self, steps: Int) {
   @notice = none
 }
 
-pub fn App.lay(edit self, card: Card) {
+pub fn Show.lay(edit self, card: Card) {
   claim if is_playable(old @act, card) { follows(old @act, [card], @act) } else { @act == old @act }
 
   @notice = none
   @act.lay(card) catch refusal { @notice = :refused(card, refusal) }
 }
 
-pub fn App.take_back(edit self) {
+pub fn Show.take_back(edit self) {
   @notice = none
   if @act.routine.steps.last() is some(step) { @cursor = step.card }
   @act.take_back()
 }
 
-pub fn App.points(self) -> Int { @points_for(@act) }
+pub fn Show.points(self) -> Int { @points_for(@act) }
 
 // The player's points for this much of their act.
-pub fn App.points_for(self, part: Act) -> Int { points_after_hints(part, @hints.size) }
+pub fn Show.points_for(self, part: Act) -> Int { points_after_hints(part, @hints.size) }
 
 // The points of the acts that are over.
-pub fn App.total(self) -> Int { @outcomes.sum(outcome => outcome.points()) }
+pub fn Show.total(self) -> Int { @outcomes.sum(outcome => outcome.points()) }
 
 // What's left to lay of a hint that the routine has followed so far.
-fn App.hint(self) -> Advice? {
+fn Show.hint(self) -> Advice? {
   laid = @act.routine.cards()
   hint = try @hints.last_where(hint => {
     hint.asked_on <= laid.size < hint.route.cards.size and hint.route.cards[..laid.size] == laid
@@ -145,21 +145,21 @@ fn App.hint(self) -> Advice? {
 }
 
 // The advice that's on the screen, whether it was free or bought.
-pub fn App.advice(self) -> Advice? {
+pub fn Show.advice(self) -> Advice? {
   notice = @notice else return @hint()
   if notice is :ready(free) { free } else { none }
 }
 
-fn App.route_of(self, way: Way) -> Way {
+fn Show.route_of(self, way: Way) -> Way {
   Way { request: way.request, cards: @act.routine.cards() + way.cards }
 }
 
-spec fn has_bought(app: App, way: Way) -> Bool {
-  app.hints.any(hint => hint.route == app.route_of(way))
+spec fn has_bought(show: Show, way: Way) -> Bool {
+  show.hints.any(hint => hint.route == show.route_of(way))
 }
 
 // The player pays only if this shows them something new.
-pub fn App.ask_for_hint(edit self) {
+pub fn Show.ask_for_hint(edit self) {
   claim @act == old @act
   claim if (old self).points() returns before and @points() returns after {
     before - after
@@ -178,48 +178,48 @@ pub fn App.ask_for_hint(edit self) {
 
 // After an undo, the coach may choose a route that was bought on a later beat. That's still one
 // hint.
-fn App.keep(edit self, take hint: Hint) {
+fn Show.keep(edit self, take hint: Hint) {
   match @hints.find_where(bought => bought.route == hint.route) {
     some(at) => @hints[at] = hint
     none => @hints.push(hint)
   }
 }
 
-pub fn App.perform(edit self) {
+pub fn Show.perform(edit self) {
   @notice = none
   @scene = :performance(Replay.of(@act))
 }
 
 // Applies `control` to the replay that's on the screen, if there is one.
-pub fn App.control_replay(edit self, control: fn(edit Replay)) {
+pub fn Show.control_replay(edit self, control: fn(edit Replay)) {
   match edit @scene {
     :performance(playing) | :encore(_, _, playing) => control(edit playing)
     :rules | :cards | :curtain => {}
   }
 }
 
-pub fn App.open_rules(edit self) { @scene = :rules }
+pub fn Show.open_rules(edit self) { @scene = :rules }
 
 // Leaves the rules or a replay.
-pub fn App.go_back(edit self) {
+pub fn Show.go_back(edit self) {
   @scene = if @is_over() { :curtain } else { :cards }
 }
 
 // Keeps the points of the act that's being performed, and deals the next one if there is one.
-pub fn App.take_bow(edit self) {
+pub fn Show.take_bow(edit self) {
   if @scene is :performance(_) { @end_act(@hints.size) }
 }
 
-fn App.end_act(edit self, hints_bought: Size) {
+fn Show.end_act(edit self, hints_bought: Size) {
   @outcomes.push(Outcome { billing: @billing, act: @act, house: @house, hints_bought })
   match Billing.all.get(@outcomes.size) {
-    some(next) => self = App.opening(@number, next, @outcomes)
+    some(next) => self = Show.opening(@number, next, @outcomes)
     none => @scene = :curtain
   }
 }
 
 // A house routine gives away its act's answer, so it can't be seen until the show is over.
-pub fn App.watch(edit self, side: Side, billing: Billing) {
+pub fn Show.watch(edit self, side: Side, billing: Billing) {
   if @scene is not :curtain { return }
   outcome = @outcomes[Int(billing)]
   act = match side {

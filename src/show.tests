@@ -1,10 +1,10 @@
 import ./helpers { bow, cards_of, make_move, trick_of }
 
-fn resumed(app: App) -> App {
-  App.resume(app.number, app.attempt()) else panic("it was refused")
+fn resumed(show: Show) -> Show {
+  Show.resume(show.number, show.attempt()) else panic("it was refused")
 }
 
-fn expect_same_game(a: App, b: App) {
+fn expect_same_show(a: Show, b: Show) {
   expect (a.scene, a.outcomes, a.attempt()) == (b.scene, b.outcomes, b.attempt())
   if a.scene is :cards {
     expect (a.billing, a.act, a.house) == (b.billing, b.act, b.house)
@@ -13,22 +13,22 @@ fn expect_same_game(a: App, b: App) {
 }
 
 test "stopping after every move changes no card, hint or score" (number: u32, choices: List<u8>) {
-  var steady = App.new(number), stopping = App.new(number)
+  var steady = Show.new(number), stopping = Show.new(number)
   for choice in choices.first_items(40) {
     make_move(edit steady, choice)
     make_move(edit stopping, choice)
     stopping = resumed(stopping)
-    expect_same_game(stopping, steady)
+    expect_same_show(stopping, steady)
   }
 }
 
 test "a finished attempt comes back at its curtain, with its hints paid for" {
-  var app = App.new(42)
-  app.ask_for_hint()
-  for card in cards_of("34630630") { app.lay(card) }
-  for _ in Billing.all { bow(edit app) }
-  expect resumed(app).scene is :curtain
-  expect resumed(app).outcomes.map(outcome => outcome.points()) == [38, 0, 0]
+  var show = Show.new(42)
+  show.ask_for_hint()
+  for card in cards_of("34630630") { show.lay(card) }
+  for _ in Billing.all { bow(edit show) }
+  expect resumed(show).scene is :curtain
+  expect resumed(show).outcomes.map(outcome => outcome.points()) == [38, 0, 0]
 }
 
 fn bow_with(digits: Str) -> Bow { Bow { cards: cards_of(digits), hints_bought: 0 } }
@@ -43,12 +43,12 @@ test "an attempt with cards that couldn't have been laid is refused" {
     Attempt { bows: over, cards: [3] },
     Attempt { bows: over + [bow_with("")] },
   )
-  expect App.resume(42, attempt) is none
+  expect Show.resume(42, attempt) is none
 }
 
-fn with_hint(request: Str, route: Str, asked_on: Size) -> App? {
+fn with_hint(request: Str, route: Str, asked_on: Size) -> Show? {
   way = Way { request: trick_of(request), cards: cards_of(route) }
-  App.resume(42, Attempt { hints: [Hint { route: way, asked_on, warning: none }] })
+  Show.resume(42, Attempt { hints: [Hint { route: way, asked_on, warning: none }] })
 }
 
 test "an attempt with a hint that doesn't lead to a request is refused" {
