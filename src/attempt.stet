@@ -10,7 +10,7 @@ import ./routine { Card }
 // advice.
 pub data Hint { route: Way, asked_on: Size, warning: Warning? }
 
-// An act that's over.
+// What the player had laid and bought in an act, on taking the bow that ended it.
 pub data Bow { cards: List<Card>, hints_bought: Size }
 
 // `cards` and `hints` belong to the act that's being played, so a finished attempt has none.

@@ -34,7 +34,7 @@ test "with no number, it goes on with the last unfinished attempt, and skips the
   game.finish()
   again = start(game.book, none)
   expect (again.show.number, again.show.billing) == (1, :gala) and again.show.scene is :cards
-  expect start(game.book, 3).show.scene is :rules and start(game.book, 3).show.outcomes == []
+  expect start(game.book, 3).show.scene is :rules and start(game.book, 3).show.ended_acts == []
 }
 
 test "with no unfinished attempt, it deals a show that isn't in the book" (luck: u32) {
@@ -52,7 +52,7 @@ test "after any moves in any shows, the book has the game as it stands" (choices
     game.play((edit show) => make_move(edit show, choice))
     number = game.show.number
     if game.show.scene is :curtain {
-      total = game.show.outcomes.sum(outcome => outcome.points())
+      total = game.show.ended_acts.sum(ended => ended.points())
       expect game.is_new_best == not (bests.get(number) is some(best) and best >= total)
       if game.is_new_best { bests[number] = total }
     } else {

@@ -20,15 +20,17 @@ pub type Side = house | player
 
 pub type Scene = rules | cards | performance(Replay) | curtain | encore(Side, Billing, Replay)
 
-// An act that's over.
-pub data Outcome { billing: Billing, act: Act, house: Act, hints_bought: Size }
+// An act that's over, with its deal. The book keeps only its `Bow`, from which it's made again.
+pub data EndedAct { billing: Billing, act: Act, house: Act, hints_bought: Size }
 
-pub fn Outcome.points(self) -> Int { @points_for(@act) }
+pub fn EndedAct.points(self) -> Int { @points_for(@act) }
 
 // The player's points for this much of the act.
-pub fn Outcome.points_for(self, part: Act) -> Int { points_after_hints(part, @hints_bought) }
+pub fn EndedAct.points_for(self, part: Act) -> Int { points_after_hints(part, @hints_bought) }
 
-fn Outcome.bow(self) -> Bow {
+pub fn EndedAct.house_points(self) -> Int { Score.of(@house).total() }
+
+fn EndedAct.bow(self) -> Bow {
   Bow { cards: @act.routine.cards(), hints_bought: @hints_bought }
 }
 
@@ -39,7 +41,7 @@ fn points_after_hints(act: Act, hints_bought: Size) -> Int {
 pub type Show {
   pub readonly number: u32,
   pub readonly scene: Scene = :cards,
-  pub readonly outcomes: List<Outcome> = [],
+  pub readonly ended_acts: List<EndedAct> = [],
   pub readonly billing: Billing,
   pub readonly act: Act,
   pub readonly house: Act,
@@ -50,15 +52,15 @@ pub type Show {
 
 pub fn Show.new(number: u32) -> Show { Show.opening(number, :matinee, []) }
 
-fn Show.opening(number: u32, billing: Billing, take outcomes: List<Outcome>) -> Show {
+fn Show.opening(number: u32, billing: Billing, take ended_acts: List<EndedAct>) -> Show {
   deal = dealer.deal_in_show(number, billing)
-  Show { number, outcomes, billing, act: deal.act, house: deal.house }
+  Show { number, ended_acts, billing, act: deal.act, house: deal.house }
 }
 
-fn Show.is_over(self) -> Bool { @outcomes.size >= Billing.all.size }
+fn Show.is_over(self) -> Bool { @ended_acts.size >= Billing.all.size }
 
 pub fn Show.attempt(self) -> Attempt {
-  bows = @outcomes.map(outcome => outcome.bow())
+  bows = @ended_acts.map(ended => ended.bow())
   if @is_over() { return Attempt { bows } }
   Attempt { bows, cards: @act.routine.cards(), hints: @hints }
 }
@@ -72,7 +74,7 @@ pub fn Show.resume(number: u32, attempt: Attempt) -> Show? {
   var show = Show.new(number)
   for at, bow in attempt.bows {
     invariant show.number == number
-      and show.outcomes.map(outcome => outcome.bow()) == attempt.bows[..at]
+      and show.ended_acts.map(ended => ended.bow()) == attempt.bows[..at]
     invariant show.is_over() or show.act.routine.steps.is_empty()
 
     if show.is_over() { return none }
@@ -131,7 +133,9 @@ pub fn Show.points(self) -> Int { @points_for(@act) }
 pub fn Show.points_for(self, part: Act) -> Int { points_after_hints(part, @hints.size) }
 
 // The points of the acts that are over.
-pub fn Show.total(self) -> Int { @outcomes.sum(outcome => outcome.points()) }
+pub fn Show.total(self) -> Int { @ended_acts.sum(ended => ended.points()) }
+
+pub fn Show.house_total(self) -> Int { @ended_acts.sum(ended => ended.house_points()) }
 
 // What's left to lay of a hint that the routine has followed so far.
 fn Show.hint(self) -> Advice? {
@@ -211,9 +215,9 @@ pub fn Show.take_bow(edit self) {
 }
 
 fn Show.end_act(edit self, hints_bought: Size) {
-  @outcomes.push(Outcome { billing: @billing, act: @act, house: @house, hints_bought })
-  match Billing.all.get(@outcomes.size) {
-    some(next) => self = Show.opening(@number, next, @outcomes)
+  @ended_acts.push(EndedAct { billing: @billing, act: @act, house: @house, hints_bought })
+  match Billing.all.get(@ended_acts.size) {
+    some(next) => self = Show.opening(@number, next, @ended_acts)
     none => @scene = :curtain
   }
 }
@@ -221,10 +225,10 @@ fn Show.end_act(edit self, hints_bought: Size) {
 // A house routine gives away its act's answer, so it can't be seen until the show is over.
 pub fn Show.watch(edit self, side: Side, billing: Billing) {
   if @scene is not :curtain { return }
-  outcome = @outcomes[Int(billing)]
+  ended = @ended_acts[Int(billing)]
   act = match side {
-    :house => outcome.house
-    :player => outcome.act
+    :house => ended.house
+    :player => ended.act
   }
 
   @scene = :encore(side, billing, Replay.of(act))

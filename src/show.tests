@@ -5,7 +5,7 @@ fn resumed(show: Show) -> Show {
 }
 
 fn expect_same_show(a: Show, b: Show) {
-  expect (a.scene, a.outcomes, a.attempt()) == (b.scene, b.outcomes, b.attempt())
+  expect (a.scene, a.ended_acts, a.attempt()) == (b.scene, b.ended_acts, b.attempt())
   if a.scene is :cards {
     expect (a.billing, a.act, a.house) == (b.billing, b.act, b.house)
     expect (a.points(), a.hint()) == (b.points(), b.hint())
@@ -28,7 +28,7 @@ test "a finished attempt comes back at its curtain, with its hints paid for" {
   for card in cards_of("34630630") { show.lay(card) }
   for _ in Billing.all { bow(edit show) }
   expect resumed(show).scene is :curtain
-  expect resumed(show).outcomes.map(outcome => outcome.points()) == [38, 0, 0]
+  expect resumed(show).ended_acts.map(ended => ended.points()) == [38, 0, 0]
 }
 
 fn bow_with(digits: Str) -> Bow { Bow { cards: cards_of(digits), hints_bought: 0 } }

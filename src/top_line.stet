@@ -54,8 +54,8 @@ fn scene_title(show: Show, is_small: Bool) {
       ui.label("The curtain falls on show {show.number}", style: look.strong, width: :fill)
     :encore(:house, billing, playing) => header(billing, playing.so_far(), "The house routine")
     :encore(:player, billing, playing) => {
-      outcome = show.outcomes[Int(billing)]
-      header(billing, outcome.house, "Score {outcome.points_for(playing.so_far())}")
+      ended = show.ended_acts[Int(billing)]
+      header(billing, ended.house, "Score {ended.points_for(playing.so_far())}")
     }
   }
 }

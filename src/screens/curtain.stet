@@ -6,18 +6,18 @@ import ../keys { is_digit_pressed, key_line }
 import ../look
 import ../repertoire { Billing }
 import ../score { Score }
-import ../show { Show, Outcome }
+import ../show { Show, EndedAct }
 
 pub fn present(edit game: Game, shown: Show) {
   watching = "1-3 watch the house routine  4-6 watch yours"
   best = (game.book.best(shown.number) else panic("a show that's over has a best")).total
   if game.browsing is none {
     standing = if game.is_new_best { "A new best!" } else { "Your best of {best} stands." }
-    draw(shown.outcomes, standing)
+    draw(shown, standing)
     key_line("{watching}  a another show  b book")
     if ui.is_pressed(:char('a')) { game.open_show(shown.number +% 1) }
   } else {
-    draw(shown.outcomes, "This is your best.")
+    draw(shown, "This is your best.")
     key_line("{watching}  Esc back to the list")
     if ui.is_pressed(:escape) { game.open_list() }
   }
@@ -30,13 +30,12 @@ pub fn present(edit game: Game, shown: Show) {
 }
 
 // `standing` says how the total compares with the player's best.
-fn draw(outcomes: [Outcome], standing: Str) {
+fn draw(show: Show, standing: Str) {
   ui.label("")
   ui.column(height: :fill, gap: 1, padding: (2, 0), () => {
-    for at, outcome in outcomes { ui.column(() => act_summary(at + 1, outcome)) }
+    for at, ended in show.ended_acts { ui.column(() => act_summary(at + 1, ended)) }
 
-    points = outcomes.sum(outcome => outcome.points())
-    house = outcomes.sum(outcome => Score.of(outcome.house).total())
+    (points, house) = (show.total(), show.house_total())
     ui.column(height: :fixed(2), () => {
       ui.label(
         "You scored {points}, and the house {house}. {verdict(points, house)}",
@@ -47,20 +46,18 @@ fn draw(outcomes: [Outcome], standing: Str) {
   })
 }
 
-fn act_summary(act_number: Int, outcome: Outcome) {
-  score = Score.of(outcome.act)
-  ui.label("{act_number}. {outcome.billing.title}", style: look.strong)
-  requests = outcome.act.requests.map(request => {
+fn act_summary(act_number: Int, ended: EndedAct) {
+  score = Score.of(ended.act)
+  ui.label("{act_number}. {ended.billing.title}", style: look.strong)
+  requests = ended.act.requests.map(request => {
     "{if score.has(request) { "★" } else { "☆" }} {board.title(request)}"
   })
 
   ui.label("   {requests.join("   ")}")
+  ui.label("   You   {"{ended.points()}".pad_start(4)}   {board.digits(ended.act.routine.cards())}")
+  house_points = "{ended.house_points()}".pad_start(4)
   ui.label(
-    "   You   {"{outcome.points()}".pad_start(4)}   {board.digits(outcome.act.routine.cards())}"
-  )
-  house_points = "{Score.of(outcome.house).total()}".pad_start(4)
-  ui.label(
-    "   House {house_points}   {board.digits(outcome.house.routine.cards())}",
+    "   House {house_points}   {board.digits(ended.house.routine.cards())}",
     style: look.faint,
   )
 }

@@ -59,9 +59,8 @@ fn row(mark: Str, number: Str, best: Str, unfinished: Str) -> Text {
 }
 
 fn summary(number: u32, best: Finish) -> Text {
-  outcomes = game.resumed(number, best.attempt).outcomes
-  house = outcomes.sum(outcome => Score.of(outcome.house).total())
-  requests = outcomes.sum(outcome => outcome.act.requests.size)
-  open = outcomes.sum(outcome => coach.open_requests(outcome.act).size)
-  "{best.total} against {house}, {requests - open} of {requests} requests"
+  show = game.resumed(number, best.attempt)
+  requests = show.ended_acts.sum(ended => ended.act.requests.size)
+  open = show.ended_acts.sum(ended => coach.open_requests(ended.act).size)
+  "{best.total} against {show.house_total()}, {requests - open} of {requests} requests"
 }
