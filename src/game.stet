@@ -11,9 +11,11 @@ const random_shows = 100_000
 // A change is `due` only from its key until the end of that pass of the view.
 pub type Saving = saved | due | failed
 
-// The player is at the list, or else at the curtain of the chosen show's `best`. `to_drop` is the
-// show that the list is asking about.
-pub data Browsing { chosen: Size = 0, best: Show? = none, to_drop: u32? = none }
+// The scrapbook shows its list, the curtain of a show's best, or the question about dropping one.
+pub type Mode = list | best(Show) | drop_question(number: u32)
+
+// `chosen` is a line of the list.
+pub data Browsing { chosen: Size = 0, mode: Mode = :list }
 
 pub type Game {
   pub readonly show: Show,
@@ -26,7 +28,7 @@ pub type Game {
   claim every method { loses_no_best(old @book, @book) }
   claim every method { identical(@book, old @book) or @saving is :due }
   claim every method {
-    drops_nothing_unasked(old @book, @book, (old @browsing)?.to_drop)
+    drops_nothing_unasked(old @book, @book, (old self).number_to_drop())
   }
 
 // No show leaves the book, except the one that the list was asking about.
@@ -63,14 +65,14 @@ pub fn Game.open_show(edit self, number: u32) {
 pub fn Game.open_new_show(edit self) { @open_show(new_number(@book, edit @rng)) }
 
 pub fn Game.open_list(edit self) {
-  if edit @browsing is some(open) { open.best = none } else { @browsing = Browsing {} }
+  if edit @browsing is some(open) { open.mode = :list } else { @browsing = Browsing {} }
 }
 
 pub fn Game.close_list(edit self) { @browsing = none }
 
 // The choice stays on a show for as long as the list is asking about it.
 pub fn Game.choose(edit self, at: Size) {
-  if edit @browsing is some(open) and open.to_drop is none { open.chosen = at }
+  if edit @browsing is some(open) and open.mode is not :drop_question(_) { open.chosen = at }
 }
 
 // It's none if the book is empty.
@@ -79,23 +81,25 @@ pub fn Game.chosen_number(self) -> u32? { @book.numbers().get((try @browsing).ch
 pub fn Game.open_chosen_best(edit self) {
   number = @chosen_number() else return
   best = @book.best(number) else return
-  if edit @browsing is some(open) { open.best = resumed(number, best.attempt) }
+  if edit @browsing is some(open) { open.mode = :best(resumed(number, best.attempt)) }
 }
 
-pub fn Game.number_to_drop(self) -> u32? { (try @browsing).to_drop }
+pub fn Game.number_to_drop(self) -> u32? {
+  if (try @browsing).mode is :drop_question(number) { number } else { none }
+}
 
 pub fn Game.ask_to_drop(edit self) {
   claim @number_to_drop() == (old self).chosen_number()
   claim @show == old @show and identical(@book, old @book)
 
-  number = @chosen_number()
-  if edit @browsing is some(open) { open.to_drop = number }
+  mode: Mode = if @chosen_number() is some(number) { :drop_question(number) } else { :list }
+  if edit @browsing is some(open) { open.mode = mode }
 }
 
 pub fn Game.cancel_drop(edit self) {
   claim @number_to_drop() is none and @show == old @show and identical(@book, old @book)
 
-  if edit @browsing is some(open) { open.to_drop = none }
+  if edit @browsing is some(open) { open.mode = :list }
 }
 
 pub fn Game.confirm_drop(edit self) {
@@ -109,7 +113,7 @@ pub fn Game.confirm_drop(edit self) {
     @show == old @show
   }
 
-  some(Browsing { chosen, to_drop: some(number), .. }) = @browsing else return
+  some(Browsing { chosen, mode: :drop_question(number) }) = @browsing else return
   if @book.unfinished(number) is not none {
     @book.drop_show(number)
     @saving = :due
@@ -123,7 +127,8 @@ pub fn Game.confirm_drop(edit self) {
 
 // The show that's on the screen, or none at the list.
 pub fn Game.on_screen(self) -> Show? {
-  if @browsing is some(open) { open.best } else { @show }
+  open = @browsing else return @show
+  if open.mode is :best(show) { show } else { none }
 }
 
 // Makes a move in the show that's on the screen. Every move goes through here, so the book can't
@@ -138,7 +143,7 @@ pub fn Game.play(edit self, move: fn(edit Show)) {
   }
 
   if edit @browsing is some(open) {
-    if edit open.best is some(best) { move(edit best) }
+    if edit open.mode is :best(best) { move(edit best) }
     return
   }
 

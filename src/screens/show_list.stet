@@ -15,7 +15,7 @@ const best_width = 35
 pub fn present(edit game: Game, columns: Size, rows: Size) {
   browsing = game.browsing else panic("the list is open")
   game.choose(draw(game.book, browsing.chosen))
-  if browsing.to_drop is some(number) {
+  if browsing.mode is :drop_question(number) {
     drop_question.present(edit game, number, columns, rows)
     return
   }
