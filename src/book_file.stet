@@ -7,7 +7,7 @@ import ./show { Show }
 const heading = "foot-juggler scrapbook\n"
 const checksum_size = 4
 
-pub type Flaw = damaged | unplayable(number: u32)
+pub type Flaw = damaged | invalid_page(number: u32)
 
 pub fn encode(book: Book) -> List<u8> {
   var contents = concat([heading, bytes.encode(book)])
@@ -18,7 +18,7 @@ pub fn encode(book: Book) -> List<u8> {
 // Every attempt is played through here, so that nothing has to be refused once the game has begun.
 pub fn decode(contents: [u8]) -> Book {
   claim if succeeds {
-    every number, page in result.pages { is_playable(number, page) }
+    every number, page in result.pages { is_valid_page(number, page) }
   }
 
   if contents.size < checksum_size { fail Flaw.damaged }
@@ -27,14 +27,14 @@ pub fn decode(contents: [u8]) -> Book {
   pages = summed.strip_prefix(heading) else fail Flaw.damaged
   book = bytes.try_decode<Book>(pages) else fail Flaw.damaged
   for number, page in book.pages {
-    if not is_playable(number, page) { fail Flaw.unplayable(number) }
+    if not is_valid_page(number, page) { fail Flaw.invalid_page(number) }
   }
 
   book
 }
 
 // A best's total is worked out again, so a score can't differ from the one that the player saw.
-fn is_playable(number: u32, page: Page) -> Bool {
+fn is_valid_page(number: u32, page: Page) -> Bool {
   if page.best is some(best) {
     over = Show.resume(number, best.attempt) else return false
     if not best.attempt.is_finished() or over.total() != best.total { return false }

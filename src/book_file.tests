@@ -49,7 +49,7 @@ test "a book is damaged if it's cut anywhere, is added to, or has any byte chang
 test "a book with a true checksum is refused if its cards couldn't have been laid" {
   var book = sample()
   book.keep_unfinished(42, Attempt { cards: [4] })
-  expect decode(encode(book)) fails :unplayable(42)
+  expect decode(encode(book)) fails :invalid_page(42)
 }
 
 fn finished(matinee: Str) -> Attempt {
@@ -70,13 +70,13 @@ test "a best has to be finished, playable and worth its total" {
   if is_sound {
     expect decode(encode(book)) == book
   } else {
-    expect decode(encode(book)) fails :unplayable(42)
+    expect decode(encode(book)) fails :invalid_page(42)
   }
 }
 
 test "a page can't be blank, or have a finished attempt to go on with" {
-  expect not is_playable(42, Page {})
-  expect not is_playable(42, Page { unfinished: finished("") })
+  expect not is_valid_page(42, Page {})
+  expect not is_valid_page(42, Page { unfinished: finished("") })
 }
 
 // A change to the format, the deals or the scoring would shut players out of their books.

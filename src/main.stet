@@ -63,7 +63,7 @@ fn play(folder: Path, number: u32?) -> u8 {
   (opened, book) = shelf.open(folder) catch e {
     complain(folder, match e {
       Flaw(:damaged) => "is damaged"
-      Flaw(:unplayable(flawed)) => "has cards or a score that can't be right, in show {flawed}"
+      Flaw(:invalid_page(flawed)) => "has cards or a score that can't be right, in show {flawed}"
       Conflict(conflict) => conflict.text
       io.Error(error) => "can't be read: {error.unquoted()}"
     })
