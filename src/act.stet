@@ -5,6 +5,15 @@ import ./trick { Trick }
 // How many there are of each card. Rests are free, so the count of 0s is never used.
 pub type Hand = [Size; highest_card + 1]
 
+// Whether `counts` has at least as many of each card as `others`.
+pub fn has_as_many(counts: [Int], others: [Int]) -> Bool {
+  for card, count in others {
+    if counts[card] < count { return false }
+  }
+
+  true
+}
+
 pub type Refusal = strip_full | not_held | unsafe(Hazard)
 
 pub type Act {

@@ -1,6 +1,6 @@
 // Chooses which way the coach advises, with every open request in mind.
 import ./act { Act, with_cards }
-import ./coach { Way, open_requests, straight_into }
+import ./coach { Way, straight_into }
 import ./planner { meets_all }
 import ./routine { Card }
 import ./score { is_performed }
@@ -72,7 +72,7 @@ pub fn ready_ways(act: Act) -> List<Way> {
   claim every way in result { is_way(act, way) }
 
   var ways = List<Way>()
-  for request in open_requests(act) {
+  for request in score.open_requests(act) {
     if straight_into(act, request) is some(cards) { ways.push(Way { request, cards }) }
   }
 
@@ -83,10 +83,10 @@ pub fn ready_ways(act: Act) -> List<Way> {
 fn first_way(act: Act, plan: [Card]) -> Way {
   claim is_way(act, result) and result.cards.is_prefix_of(plan)
 
-  open = open_requests(act)
+  open = score.open_requests(act)
   for size in 1..=plan.size {
     later = act.after(plan[..size]) else panic("the plan can't be laid")
-    still_open = open_requests(later)
+    still_open = score.open_requests(later)
     for request in open {
       if not still_open.has(request) { return Way { request, cards: plan[..size] } }
     }

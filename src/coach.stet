@@ -1,23 +1,14 @@
 // Looks for ways to meet one of the audience's requests, for the player's hints and for the dealer.
 part proofs/coach
 
-import ./act { Act, with_cards }
+import ./act { Act, has_as_many, with_cards }
 import ./passages { counts_as_trick, performs }
-import ./routine { Card, Prop, highest_card }
-import ./score { Score, is_performed }
+import ./routine { Card, highest_card }
+import ./score { is_performed }
 import ./trick { Trick, turned }
 
 // Cards to lay next, after which this request has been met.
 pub data Way { request: Trick, cards: List<Card> }
-
-pub fn open_requests(act: Act) -> List<Trick> {
-  claim every trick: Trick {
-    result.has(trick) == (act.requests.has(trick) and not is_performed(act.routine.cards(), trick))
-  }
-
-  score = Score.of(act)
-  act.requests.filter(request => not score.has(request))
-}
 
 // Laying these cards performs the trick, unless it's one such as 00 that can never count.
 pub spec fn leads_to(act: Act, cards: [Int], trick: Trick) -> Bool {
@@ -73,7 +64,7 @@ pub fn find_way(act: Act) -> Way? {
     way.cards.size > 0 and with_cards(act, way.cards) is not none
   }
 
-  requests = open_requests(act)
+  requests = score.open_requests(act)
   if requests.size > 1 and search(act, [requests]) is some(way) { return way }
   search(act, requests.map(request => [request]))
 }
@@ -100,7 +91,7 @@ fn search(act: Act, groups: [List<Trick>]) -> Way? {
     // A second route to a position is worth following only if it leaves some card that each earlier
     // route spent.
     spares = spare_cards(reached, runs[group])
-    edit earlier = visits.get_or_insert((group, position(reached)), [])
+    edit earlier = visits.get_or_insert((group, reached.routine.position()), [])
     if earlier.any(counts => has_as_many(counts, spares)) { continue }
     earlier.push(spares)
 
@@ -135,17 +126,4 @@ fn spare_cards(act: Act, runs: [List<Card>]) -> List<Int> {
     held = act.held(card) else return room
     (held - runs.sum(run => run.count(it => it == card))).clamp(0, room)
   })
-}
-
-pub fn has_as_many(counts: [Int], others: [Int]) -> Bool {
-  for card, count in others {
-    if counts[card] < count { return false }
-  }
-
-  true
-}
-
-// How many beats each object has until it lands.
-pub fn position(act: Act) -> List<Int> {
-  Prop.all.map(prop => act.routine.due(prop) - act.routine.beat())
 }

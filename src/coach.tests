@@ -2,6 +2,8 @@ import random { Rng }
 import ./dealer
 import ./helpers { act_of, cards_of, hand_of, routine_from, trick_of }
 import ./repertoire { Billing }
+import ./routine { Prop }
+import ./score { Score }
 
 const plenty = "123456789".repeat(8)
 
@@ -114,7 +116,7 @@ test "late in a real deal, the coach finds a way just when there is one" (
     // The model is too slow for more beats than this.
     if act.beats - act.routine.beat() <= 10 {
       var tried = Set<(Size, List<Size>, List<Size?>)>()
-      expect (find_way(act) is not none) == can_meet_any(act, open_requests(act), edit tried)
+      expect (find_way(act) is not none) == can_meet_any(act, score.open_requests(act), edit tried)
     }
 
     act.lay(chosen)
@@ -148,7 +150,7 @@ test "anywhere in a real deal, the coach sees a request that's ready or one spar
 ) {
   var rng = random.new(seed), act = dealer.deal(billing, edit rng).act
   while rng.choice(act.safe_cards()) is some(chosen) {
-    open = open_requests(act)
+    open = score.open_requests(act)
     spares = act.safe_cards().filter(card => {
       needed = open.sum(request => 2 * request.cards.count(it => it == card))
       if act.held(card) is some(held) { held > needed } else { true }
@@ -171,7 +173,7 @@ test "the coach can take over from any beat of the house routine" (seed: u32, bi
   dealt = dealer.deal(billing, edit rng)
   var act = dealt.act
   for card in dealt.house.routine.cards() {
-    expect (find_way(act) is none) == open_requests(act).is_empty()
+    expect (find_way(act) is none) == score.open_requests(act).is_empty()
     act.lay(card)
   }
 }
@@ -235,7 +237,7 @@ test "the coach takes the nearest request, by a lead-in that spares the others i
   var rng = random.new(seed)
   for billing in [Billing.evening, :gala, :gala, :gala] {
     act = tight_act(billing, edit rng)
-    open = open_requests(act)
+    open = score.open_requests(act)
     way = find_way(act) else {
       expect nearest(act, open, []) is none
       continue

@@ -39,7 +39,7 @@ fn deal_for(beats: Size, requests: [Trick], edit rng: Rng) -> Deal {
 
   act = Act.new(beats, hand, requests)
   house = act.after(cards) else panic("the hand lacks a card of the house routine")
-  if not coach.open_requests(house).is_empty() { panic("the requests don't fit on the strip") }
+  if not score.open_requests(house).is_empty() { panic("the requests don't fit on the strip") }
   Deal { act, house }
 }
 

@@ -57,13 +57,13 @@ test "the coach leads through every set of requests with no card to spare" {
   for requests in selections(billing.favorites(), billing.request_count) {
     rehearsal = coached(Act.new(billing.beats, [billing.beats; 10], requests))
     hand = hand_of(rehearsal.routine.cards())
-    expect coach.open_requests(coached(Act.new(billing.beats, hand, requests))) == []
+    expect score.open_requests(coached(Act.new(billing.beats, hand, requests))) == []
   }
 }
 
 test "following the coach from the first beat meets every request" (seed: u32, billing: Billing) {
   var rng = random.new(seed)
-  expect coach.open_requests(coached(deal(billing, edit rng).act)) == []
+  expect score.open_requests(coached(deal(billing, edit rng).act)) == []
 }
 
 // The dealer asks the coach, and a saved book has only show numbers and cards.

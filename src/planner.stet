@@ -1,6 +1,6 @@
 // Settles whether every open request can still be met, by looking for cards that meet them all.
-import ./act { Act, Hand, with_cards }
-import ./coach { has_as_many, open_requests, passage_of, position }
+import ./act { Act, Hand, has_as_many, with_cards }
+import ./coach { passage_of }
 import ./routine { Card, highest_card }
 import ./score { is_performed }
 import ./trick { Trick }
@@ -25,7 +25,7 @@ pub fn plan(act: Act, opening: [Card], edit budget: Size?) -> Plan {
   :found(rest) = outcome else return outcome
   cards = opening + rest
   finished = act.after(cards) else panic("the plan can't be laid")
-  if not open_requests(finished).is_empty() { panic("the plan leaves a request open") }
+  if not score.open_requests(finished).is_empty() { panic("the plan leaves a request open") }
   :found(cards)
 }
 
@@ -39,7 +39,7 @@ fn goes_first(lead: Lead, other: Lead) -> Bool {
 
 // An A* search that lays one card at a time.
 fn search(act: Act, edit budget: Size?) -> Plan {
-  var goals = Goals.of(open_requests(act)), leads = Heap<Lead>()
+  var goals = Goals.of(score.open_requests(act)), leads = Heap<Lead>()
   var visits = Map<(List<Int>, Progress), List<Stock>>()
   leads.push(
     Lead { act, progress: goals.progress(act.routine.cards()), least_beats: 0 },
@@ -53,7 +53,7 @@ fn search(act: Act, edit budget: Size?) -> Plan {
     // A second route to a position is worth following only if it leaves a beat or a card that each
     // earlier route spent.
     left = Stock.left_in(lead.act)
-    edit earlier = visits.get_or_insert((position(lead.act), copy lead.progress), [])
+    edit earlier = visits.get_or_insert((lead.act.routine.position(), copy lead.progress), [])
     if earlier.any(stock => stock.covers(left)) { continue }
     earlier.push(left)
 

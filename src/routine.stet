@@ -76,6 +76,9 @@ pub fn Routine.cards(self) -> List<Card> { @steps.map(step => step.card) }
 
 pub fn Routine.due(self, prop: Prop) -> Size { @landings[Int(prop)] }
 
+// How many beats each object has until it lands. Routines that agree in this allow the same throws.
+pub fn Routine.position(self) -> List<Int> { Prop.all.map(prop => @due(prop) - @beat()) }
+
 pub fn Routine.due_on(self, beat: Int) -> Prop? {
   claim every prop: Prop { (result == prop) == (@due(prop) == beat) }
 

@@ -90,6 +90,16 @@ pub fn Score.total(self) -> Int {
 
 pub fn Score.has(self, trick: Trick) -> Bool { @awards.any(award => award.passage.trick == trick) }
 
+// The requests that haven't been met yet, in the order that they're listed.
+pub fn open_requests(act: Act) -> List<Trick> {
+  claim every trick: Trick {
+    result.has(trick) == (act.requests.has(trick) and not is_performed(act.routine.cards(), trick))
+  }
+
+  score = Score.of(act)
+  act.requests.filter(request => not score.has(request))
+}
+
 // Laying a trick twice running always scores it, from any of its cards and on any beat, whatever
 // comes before and after.
 pub proof fn scores_wherever_it_starts(

@@ -176,7 +176,7 @@ pub fn Show.ask_for_hint(edit self) {
     some(free) if ready_ways(@act).has(free.way) => @notice = :ready(free)
     some(Advice { way, warning }) =>
       @keep(Hint { route: @route_of(way), asked_on: @act.routine.beat(), warning })
-    none => @notice = if coach.open_requests(@act).is_empty() { :nothing_to_hint } else { :no_way }
+    none => @notice = if score.open_requests(@act).is_empty() { :nothing_to_hint } else { :no_way }
   }
 }
 

@@ -61,6 +61,6 @@ fn row(mark: Str, number: Str, best: Str, unfinished: Str) -> Text {
 fn summary(number: u32, best: Finish) -> Text {
   show = game.resumed(number, best.attempt)
   requests = show.ended_acts.sum(ended => ended.act.requests.size)
-  open = show.ended_acts.sum(ended => coach.open_requests(ended.act).size)
+  open = show.ended_acts.sum(ended => score.open_requests(ended.act).size)
   "{best.total} against {show.house_total()}, {requests - open} of {requests} requests"
 }
