@@ -1,9 +1,9 @@
 // Chooses which way the coach advises, with every open request in mind.
 import ./act { Act, with_cards }
-import ./coach { Way, straight_into }
 import ./planner { meets_all }
 import ./routine { Card }
 import ./score { is_performed }
+import ./ways { Way, straight_into }
 
 // How many positions she may try for one answer in a Gala. It's a count and not a clock, so that
 // the same keys always bring the same advice.
@@ -23,7 +23,7 @@ spec fn is_way(act: Act, way: Way) -> Bool {
     and not is_performed(act.routine.cards(), way.request)
     and way.cards.size > 0
     and with_cards(act, way.cards) is not none
-    and coach.leads_to(act, way.cards, way.request)
+    and ways.leads_to(act, way.cards, way.request)
 }
 
 // After these cards, there are more that meet every request.
@@ -51,10 +51,10 @@ fn advise_within(act: Act, limit: Size?) -> Advice? {
     advice.warning is not none or keeps_all(act, advice.way.cards)
   }
 
-  nearest = try coach.find_way(act)
-  var budget = limit, ways = ready_ways(act)
-  ways.push_unique(nearest)
-  for way in ways {
+  nearest = try ways.find_way(act)
+  var budget = limit, candidates = ready_ways(act)
+  candidates.push_unique(nearest)
+  for way in candidates {
     if planner.plan(act, way.cards, edit budget) is :found(_) {
       return Advice { way, warning: none }
     }
@@ -71,12 +71,12 @@ fn advise_within(act: Act, limit: Size?) -> Advice? {
 pub fn ready_ways(act: Act) -> List<Way> {
   claim every way in result { is_way(act, way) }
 
-  var ways = List<Way>()
+  var ready = List<Way>()
   for request in score.open_requests(act) {
-    if straight_into(act, request) is some(cards) { ways.push(Way { request, cards }) }
+    if straight_into(act, request) is some(cards) { ready.push(Way { request, cards }) }
   }
 
-  ways
+  ready
 }
 
 // The start of a plan, as far as the first request that it meets.

@@ -10,7 +10,7 @@ fn act_in(number: u32, billing: Billing, laid: Str) -> Act {
 
 test "at her limit she gives the nearest way and a warning, and never says that all is lost" {
   act = act_in(3, :gala, "567")
-  nearest = coach.find_way(act) else panic("there's a way")
+  nearest = ways.find_way(act) else panic("there's a way")
   expect advise_within(act, each(0, 1, 10)) == Advice { way: nearest, warning: :may_cost_another }
   expect advise(act) is some(advice) and advice.warning is none and advice.way != nearest
 }

@@ -1,9 +1,9 @@
 // What the player has done in one go at a show. With the show's number, it's enough to deal the
 // acts again and work out every score.
 import ./advice { Warning }
-import ./coach { Way }
 import ./repertoire { Billing }
 import ./routine { Card }
+import ./ways { Way }
 
 // A way that was bought. `route` starts at the first beat, so that it still applies after its cards
 // have been laid and taken back. But the cards before `asked_on` are the player's, and aren't

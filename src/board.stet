@@ -2,12 +2,12 @@
 import extra/term_ui as ui
 import extra/tui { Style }
 import ./act { Act }
-import ./coach
 import ./look
 import ./repertoire
 import ./routine { Card }
 import ./score { Award, Score, full_strip_bonus, request_bonus }
 import ./trick { Trick }
+import ./ways
 
 pub const height = 4
 
@@ -35,7 +35,7 @@ fn requests(act: Act, score: Score, warning: Str?) {
   for request in act.requests {
     if score.has(request) {
       ui.label("★ {title(request).pad_end(20)} Bravo!", style: look.success)
-    } else if coach.straight_into(act, request) is some(cards) {
+    } else if ways.straight_into(act, request) is some(cards) {
       ui.label("☆ {title(request).pad_end(20)} ready: {digits(cards)}", style: look.strong)
     } else {
       ui.label("☆ {title(request)}")

@@ -1,8 +1,8 @@
 // All that the coach says, in the words that the card table shows.
 import ./advice { Warning }
 import ./board
-import ./coach { Way }
 import ./hand
+import ./ways { Way }
 
 pub const no_way = "The coach sees no way from here. Take some cards back."
 pub const nothing_to_hint = "Every request is met. Now show them a trick of your own."

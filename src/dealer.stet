@@ -2,11 +2,11 @@
 // hands over its cards, so no deal is impossible.
 import random { Rng }
 import ./act { Act, Hand, follows }
-import ./coach
 import ./repertoire { Billing }
 import ./routine { Card, highest_card }
 import ./score { is_performed }
 import ./trick { Trick }
+import ./ways
 
 // Cards beyond those of the house routine, which leave room for the player's own ideas.
 const spare_cards = 8
@@ -47,7 +47,7 @@ fn deal_for(beats: Size, requests: [Trick], edit rng: Rng) -> Deal {
 fn house_routine(beats: Size, requests: [Trick], edit rng: Rng) -> List<Card> {
   var rehearsal = Act.new(beats, [beats; highest_card + 1], requests)
   while not rehearsal.is_full() {
-    cards: List<Card> = if coach.find_way(rehearsal) is some(way) {
+    cards: List<Card> = if ways.find_way(rehearsal) is some(way) {
       way.cards
     } else {
       [rng.choice(rehearsal.safe_cards()) else panic("some card is always safe")]

@@ -17,10 +17,11 @@ fn expect_winnable(dealt: Deal) {
   expect dealt.act.requests.all(request => Score.of(played).has(request))
 }
 
-// The act after following the coach for as long as she sees a way.
-fn coached(start: Act) -> Act {
+// The act after laying the nearest way for as long as there is one. That isn't always the coach's
+// advice, which playing/hints.tests follows.
+fn after_nearest_ways(start: Act) -> Act {
   var act = start
-  while coach.find_way(act) is some(way) {
+  while ways.find_way(act) is some(way) {
     act = act.after(way.cards) else panic("the way can't be laid")
   }
 
@@ -52,21 +53,24 @@ test "the hand is the house routine's cards and 8 spares" (seed: u32, billing: B
 }
 
 // Every deal has at least the cards with which the house meets the requests.
-test "the coach leads through every set of requests with no card to spare" {
+test "one nearest way after another meets every set of requests, with no card to spare" {
   billing = each(Billing.all)
   for requests in selections(billing.favorites(), billing.request_count) {
-    rehearsal = coached(Act.new(billing.beats, [billing.beats; 10], requests))
+    rehearsal = after_nearest_ways(Act.new(billing.beats, [billing.beats; 10], requests))
     hand = hand_of(rehearsal.routine.cards())
-    expect score.open_requests(coached(Act.new(billing.beats, hand, requests))) == []
+    expect score.open_requests(after_nearest_ways(Act.new(billing.beats, hand, requests))) == []
   }
 }
 
-test "following the coach from the first beat meets every request" (seed: u32, billing: Billing) {
+test "from the first beat of a deal, one nearest way after another meets every request" (
+  seed: u32,
+  billing: Billing,
+) {
   var rng = random.new(seed)
-  expect score.open_requests(coached(deal(billing, edit rng).act)) == []
+  expect score.open_requests(after_nearest_ways(deal(billing, edit rng).act)) == []
 }
 
-// The dealer asks the coach, and a saved book has only show numbers and cards.
+// The dealer uses `find_way`, and a saved book has only show numbers and cards.
 test "every set of requests is dealt as saved books expect" {
   var deals = ""
   for billing in Billing.all {

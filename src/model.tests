@@ -1,6 +1,6 @@
 // A slow, plain answer to whether every request can still be met, which shares nothing with the
-// coach. It pencils a passage for each request onto the strip, in every place that it could go, and
-// then tries every way to fill the gaps.
+// planner. It pencils a passage for each request onto the strip, in every place that it could go,
+// and then tries every way to fill the gaps.
 import ./act { Act }
 import ./helpers { act_of }
 import ./routine { Card }

@@ -1,9 +1,9 @@
 // Settles whether every open request can still be met, by looking for cards that meet them all.
 import ./act { Act, Hand, has_as_many, with_cards }
-import ./coach { passage_of }
 import ./routine { Card, highest_card }
 import ./score { is_performed }
 import ./trick { Trick }
+import ./ways { passage_of }
 
 // The cards to lay next. It's unsettled if the search ran out of positions to try.
 pub type Plan = found(List<Card>) | impossible | unsettled

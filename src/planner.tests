@@ -1,8 +1,8 @@
 import random { Rng }
-import ./coach
 import ./helpers { act_of, cards_of, hand_of }
 import ./model
 import ./repertoire { Billing }
+import ./ways
 
 fn unlimited(act: Act, opening: Str = "") -> Plan {
   var budget: Size? = none
@@ -51,7 +51,7 @@ fn routine_for(requests: [Trick], detour: Size, edit rng: Rng) -> List<Card> {
       act.lay(rng.choice(act.safe_cards()) else panic("some card is always safe"))
     }
 
-    cards = act.routine.cards() + (coach.find_way(act)?.cards else [])
+    cards = act.routine.cards() + (ways.find_way(act)?.cards else [])
   }
 
   cards

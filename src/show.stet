@@ -3,12 +3,12 @@
 import ./act { Act, Refusal, follows, is_playable }
 import ./advice { Advice, Warning, advise, ready_ways }
 import ./attempt { Attempt, Bow, Hint }
-import ./coach { Way }
 import ./dealer
 import ./repertoire { Billing }
 import ./replay { Replay }
 import ./routine { Card }
 import ./score { Score }
+import ./ways { Way }
 
 pub const hint_price = 5
 

@@ -1,12 +1,12 @@
 // The scrapbook's list of shows.
 import extra/term_ui as ui
 import ../book { Book, Finish }
-import ../coach
 import ../game { Game }
 import ../keys { key_line }
 import ../look
 import ../score { Score }
 import ../screen_size { has_room }
+import ../ways
 import ./drop_question
 
 const number_width = 12

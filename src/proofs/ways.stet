@@ -1,5 +1,5 @@
-// Lemmas for the claims about the coach.
-part of coach
+// Lemmas for the claims about ways.
+part of ways
 
 proof fn performed_after(before: [Card], run: [Card], trick: Trick) {
   require performs(run, trick, 0, run.size), before.size + run.size <= 1 << 56

@@ -69,7 +69,7 @@ fn can_lead_into(act: Act, trick: Trick, throws: Int) -> Bool {
 
 type Room = Int where 0 <= it <= 4
 
-test "with cards enough, the coach finds a way just when the strip has room for one" (
+test "with cards enough, a way is found just when the strip has room for one" (
   choices: List<u8>,
   billing: Billing,
   pick: u8,
@@ -107,10 +107,7 @@ fn can_meet_any(
   false
 }
 
-test "late in a real deal, the coach finds a way just when there is one" (
-  seed: u32,
-  billing: Billing,
-) {
+test "late in a real deal, a way is found just when there is one" (seed: u32, billing: Billing) {
   var rng = random.new(seed), act = dealer.deal(billing, edit rng).act
   while rng.choice(act.safe_cards()) is some(chosen) {
     // The model is too slow for more beats than this.
@@ -124,7 +121,7 @@ test "late in a real deal, the coach finds a way just when there is one" (
 }
 
 // The hand has just the cards of one routine that meets one request, so few other routes will do.
-test "on any beat of a routine that meets a request, the coach finds a way" (
+test "on any beat of a routine that meets a request, a way is found" (
   seed: u32,
   billing: Billing,
   choices: List<u8>,
@@ -144,7 +141,7 @@ test "on any beat of a routine that meets a request, the coach finds a way" (
   expect Score.of(act).has(requests[0])
 }
 
-test "anywhere in a real deal, the coach sees a request that's ready or one spare card away" (
+test "anywhere in a real deal, a way is found if a request is ready or one spare card away" (
   seed: u32,
   billing: Billing,
 ) {
@@ -168,7 +165,7 @@ test "anywhere in a real deal, the coach sees a request that's ready or one spar
   }
 }
 
-test "the coach can take over from any beat of the house routine" (seed: u32, billing: Billing) {
+test "a way is found from any beat of the house routine" (seed: u32, billing: Billing) {
   var rng = random.new(seed)
   dealt = dealer.deal(billing, edit rng)
   var act = dealt.act
@@ -231,7 +228,7 @@ fn tight_act(billing: Billing, edit rng: Rng) -> Act {
   Act.new(beats, hand, requests).after(laid) else panic("the routine can't be laid")
 }
 
-test "the coach takes the nearest request, by a lead-in that spares the others if there's one" (
+test "the way is to the nearest request, by a lead-in that spares the others if there's one" (
   seed: u32,
 ) {
   var rng = random.new(seed)

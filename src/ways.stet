@@ -1,5 +1,6 @@
-// Looks for ways to meet one of the audience's requests, for the player's hints and for the dealer.
-part proofs/coach
+// Finds ways to meet one of the audience's requests at a time. The dealer makes the house routine
+// from them, and the coach chooses among them.
+part proofs/ways
 
 import ./act { Act, has_as_many, with_cards }
 import ./passages { counts_as_trick, performs }
