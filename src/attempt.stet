@@ -1,6 +1,6 @@
 // What the player has done in one go at a show. With the show's number, it's enough to deal the
 // acts again and work out every score.
-import ./advice { Warning }
+import ./coach { Warning }
 import ./repertoire { Billing }
 import ./routine { Card }
 import ./ways { Way }

@@ -1,6 +1,6 @@
 // All that the coach says, in the words that the card table shows.
-import ./advice { Warning }
 import ./board
+import ./coach { Warning }
 import ./hand
 import ./ways { Way }
 

@@ -1,8 +1,8 @@
 // One show as it's being played, and the moves that the player can make in it. This module knows
 // nothing about the screen or the scrapbook.
 import ./act { Act, Refusal, follows, is_playable }
-import ./advice { Advice, Warning, advise, ready_ways }
 import ./attempt { Attempt, Bow, Hint }
+import ./coach { Advice, Warning, advise, ready_ways }
 import ./dealer
 import ./repertoire { Billing }
 import ./replay { Replay }

@@ -1,8 +1,8 @@
 // The coach as a player meets her: ready requests, hints, their price and her warnings.
 import extra/term_ui as ui
 import ../act { Act }
-import ../advice { advise }
 import ../board
+import ../coach { advise }
 import ../helpers { cards_of }
 import ../model
 import ../repertoire { Billing }

@@ -1,4 +1,5 @@
-// Chooses which way the coach advises, with every open request in mind.
+// The coach, who chooses which way to advise with every open request in mind. Her words are in
+// coach_lines.stet.
 import ./act { Act, with_cards }
 import ./planner { meets_all }
 import ./routine { Card }
