@@ -53,8 +53,16 @@ pub fn straight_into(act: Act, trick: Trick) -> List<Card>? {
   none
 }
 
+// Which requests' cards a lead-in has to leave in the hand.
+type Sparing = all_requests | own_request
+
 // Returns a way to the nearest open request, or none if the hand and the strip allow none. It leads
 // in with cards that another open request needs only if there's no other way.
+//
+// Don't change which way it finds, even in a tie. The dealer makes every house routine, and so
+// every hand, from these ways, and a saved book has only show numbers and cards. So the order in
+// which `search` and `straight_into` try cards and requests fixes every deal, and another order
+// would make saved books unplayable. dealer.tests pins the deals.
 pub fn find_way(act: Act) -> Way? {
   claim if result is some(way) {
     act.requests.has(way.request) and not is_performed(act.routine.cards(), way.request)
@@ -66,21 +74,28 @@ pub fn find_way(act: Act) -> Way? {
   }
 
   requests = score.open_requests(act)
-  if requests.size > 1 and search(act, [requests]) is some(way) { return way }
-  search(act, requests.map(request => [request]))
+
+  // With one request, the two searches would be the same.
+  if requests.size > 1 and search(act, requests, :all_requests) is some(way) { return way }
+  search(act, requests, :own_request)
 }
 
-// Returns a way to whichever of these requests needs the fewest throws to lead into it. Those
-// throws use only cards that no request in its group needs. The groups share one queue, so they
-// advance a beat at a time, and the earlier one wins a tie.
-fn search(act: Act, groups: [List<Trick>]) -> Way? {
-  claim if result is some(way) { groups.any(requests => requests.has(way.request)) }
+// Returns a way to whichever of these requests needs the fewest throws to lead into it.
+fn search(act: Act, requests: [Trick], sparing: Sparing) -> Way? {
+  claim if result is some(way) { requests.has(way.request) }
   claim if result is some(way) { leads_to(act, way.cards, way.request) }
   claim if result is some(way) {
     way.cards.size > 0 and with_cards(act, way.cards) is not none
   }
 
-  runs = groups.map(requests => requests.map(request => passage_of(request, 0)))
+  // The requests of a group share their lead-ins, which spare the cards of the whole group. The
+  // groups share one queue, so they advance a beat at a time, and the earlier one wins a tie.
+  groups: List<List<Trick>> = match sparing {
+    :all_requests => [copy requests]
+    :own_request => requests.map(request => [request])
+  }
+
+  runs = groups.map(group => group.map(request => passage_of(request, 0)))
   var queue = Deque<(Size, Act)>(), visits = Map<(Size, List<Int>), List<List<Int>>>()
   for group in 0..groups.size { queue.push_back((group, act)) }
   while queue.pop_front() is some((group, reached)) {
