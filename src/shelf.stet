@@ -15,24 +15,45 @@ pub table Conflict | text: Str {
 // The lock is on the folder, since every save puts a new file in it.
 type Hold { lock: io.Lock, folder: io.Stat }
 
+// What a folder has under the book's name.
+type Found = nothing | file(List<u8>) | link
+
 // Only `open` makes one, so nothing is saved to a book that was refused.
 pub type Opened {
   hold: Hold,
   own: List<u8>?,  // the last book that this game put in the file, or else the one that it opened
-  // What a save is writing. It stays after a panic, or a failure that left the file unreadable,
-  // since the file may then have either book.
-  writing: List<u8>? = none,
+  unconfirmed: List<u8>? = none,  // a book that it began to write, which may or may not be there
 }
 
 // It's a port because the view, which saves, runs in a task of its own.
-pub shared port Shelf = Opened { holds, keep_hold, begin_save, end_save }
+pub shared port Shelf = Opened { holds, keep_hold, may_replace, note_writing, note_in_file }
+
+// A save may replace the game's own book or a missing one, since neither loses anything.
+fn Opened.may_replace(self, found: Found) -> Bool {
+  match found {
+    :nothing => true
+
+    // Any other book may be a backup that the player wants, even if this game once wrote it.
+    :file(contents) => @own == contents or @unconfirmed == contents
+    :link => false
+  }
+}
+
+// A write can fail or panic either before or after it has replaced the file. So until the file has
+// been seen again, the old book and the new one both count as the game's own.
+fn Opened.note_writing(edit self, take contents: List<u8>) { @unconfirmed = contents }
+
+// Settles which of the two is the game's own. It's the new one only if that reached the file.
+fn Opened.note_in_file(edit self, take in_file: List<u8>?) {
+  if @unconfirmed.take() is some(written) and in_file == written { @own = in_file }
+}
 
 // Returns an empty book if the folder has none.
 pub fn open(folder: Path) -> (Opened, Book) {
   hold = take_hold(folder, wait_for_lock)
-  found = read_file(folder)
-  book = if found is some(contents) { book_file.decode(contents) } else { Book.new() }
-  (Opened { hold, own: found }, book)
+  own = look_in(folder).contents()
+  book = if own is some(contents) { book_file.decode(contents) } else { Book.new() }
+  (Opened { hold, own }, book)
 }
 
 // Replaces the whole file at once, so a crash leaves the old book or the new one.
@@ -42,33 +63,26 @@ pub fn save(folder: Path, book: Book) {
   is_held = io.stat(folder) is some(now) and Shelf.holds(now)
   if not is_held { Shelf.keep_hold(take_hold(folder, 0s)) }
 
-  found = read_file(folder) catch Conflict.link { fail Conflict.changed_outside }
+  found = look_in(folder)
+  if not Shelf.may_replace(found) { fail Conflict.changed_outside }
+
+  // The last write is still unconfirmed if it panicked, or if the file couldn't be read after it.
+  // That has to be settled before this one takes its place.
+  Shelf.note_in_file(found.contents())
+
   contents = book_file.encode(book)
-  if not Shelf.begin_save(found, contents) { fail Conflict.changed_outside }
+  Shelf.note_writing(contents)
   io.save(file_in(folder), contents) catch e {
-    // A save can fail after it has replaced the file.
-    Shelf.end_save(read_file(folder))
+    Shelf.note_in_file(look_in(folder).contents())
     fail e
   }
 
-  Shelf.end_save(contents)
+  Shelf.note_in_file(contents)
 }
 
 fn Opened.holds(self, folder: io.Stat) -> Bool { folder.is_same_file(@hold.folder) }
 
 fn Opened.keep_hold(edit self, take hold: Hold) { @hold = hold }
-
-// Returns false if the file that was found isn't this game's own book.
-fn Opened.begin_save(edit self, take found: List<u8>?, take contents: List<u8>) -> Bool {
-  if found is not none and found != @own and found != @writing { return false }
-  @end_save(found)
-  @writing = contents
-  true
-}
-
-fn Opened.end_save(edit self, take in_file: List<u8>?) {
-  if @writing.take() is some(written) and in_file == written { @own = in_file }
-}
 
 fn take_hold(path: Path, wait: Duration) -> Hold {
   folder = io.Folder.open_or_create(path)
@@ -78,13 +92,22 @@ fn take_hold(path: Path, wait: Duration) -> Hold {
 
 fn file_in(folder: Path) -> Path { "{folder}/scrapbook" }
 
-fn read_file(folder: Path) -> List<u8>? {
+fn look_in(folder: Path) -> Found {
   file = file_in(folder)
-  match (try io.stat_no_follow(file)).kind {
-    :file => io.read(file)
-    // The folder's lock wouldn't keep another game from the file that it leads to.
-    :link => fail Conflict.link
+  stat = io.stat_no_follow(file) else return :nothing
+  match stat.kind {
+    :file => :file(io.read(file))
+    :link => :link
     // Reading a pipe or a device might never end.
     else => fail io.error(file, :not_file)
+  }
+}
+
+fn Found.contents(take self) -> List<u8>? {
+  match take self {
+    :nothing => none
+    :file(contents) => contents
+    // The folder's lock wouldn't keep another game from the file that it leads to.
+    :link => fail Conflict.link
   }
 }
