@@ -26,7 +26,6 @@ None.
 ### Acts and tricks
 - The acts have 16, 24 and 36 beats, and 1, 2 and 3 requests. The whole hand is dealt face up: the house routine's cards and 8 spares.
 - At the start, the barrel is on the left foot for beat 1, the ball is on the right for beat 2, and the table is already in the air, due on beat 3.
-- A card is safe if this throw is, with no looking ahead.
 - A throw may land after the strip's end, but not on another object's beat. In the replay she keeps whatever lands after her last card, piled on her feet.
 - Any pattern that repeats is a trick, even one that couldn't be kept up for ever.
 - A passage runs for as long as its pattern does, even partway round. Passages of different tricks may overlap, and each scores.
@@ -53,5 +52,5 @@ None.
 - A change is laying a card, taking one back, buying a hint or ending an act. So is asking, a beat sooner, for a hint that's paid for. A key that's refused, free advice, a replay and opening a show aren't changes, and don't move a show up the list.
 - An attempt whose cards have all been taken back is still unfinished. The picked card and the answer to my last key aren't kept.
 - The question about a drop takes the place of the list's line of keys, and until it's answered only y, n, Esc, q, Ctrl-C, Ctrl-Z and Ctrl-L do anything. If the show has a best, the question says that the best stays, and after the drop its line is where it was, still chosen.
-- After a failed save, the game tries again at the next change, and once more as it ends. A failed save that got as far as replacing the file counts as the last save, and one that didn't leaves the book before it as the game's own.
+- After a failed save, the game tries again at the next change. A failed save that got as far as replacing the file counts as the last save, and one that didn't leaves the book before it as the game's own.
 - If the book's folder is removed during play, the next save makes it again, with the whole book. If it can't be made at the start, the game exits with 1.
