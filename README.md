@@ -95,7 +95,7 @@ Dropping a show throws away its unfinished attempt, with its cards, ended acts a
 
 ## Limits, and what can go wrong
 ### The terminal
-- On a screen smaller than 80 by 24, the game asks you to enlarge it, and the keys still work. Under 60 columns or 17 rows, some or all of the hand can be hidden.
+- On a screen smaller than 80 by 24, the game asks you to enlarge it. The keys still work, apart from those of a drop. Under 60 columns or 17 rows, some or all of the hand can be hidden.
 - Dropping a show needs at least 60 by 17, where the question always gives the show's whole number. On a smaller screen, d and y do nothing. If the screen shrinks that far during the question, n, Esc and q still work, and y works once there's room again.
 - Esc and a key that arrives within about 30 ms of it are both lost.
 
@@ -107,7 +107,7 @@ Dropping a show throws away its unfinished attempt, with its cards, ended acts a
 
 ### "Not saved"
 - If a save fails, play goes on, and every screen says "Not saved" until a later save works. That one has all that you did.
-- Quitting under "Not saved" doesn't ask first. The game tries to save once more, and exits with 0 either way. If that try fails too, it says why once the screen is put back, and the unsaved changes are lost.
+- Quitting with q under "Not saved" doesn't ask first. The game tries to save once more, and exits with 0 either way. If that try fails too, it says why once the screen is put back, and the unsaved changes are lost.
 - The game saves only over its own book, which is the one that it last saved, or the one that it opened until then. Any other, such as a backup that you put back during play, is left as it is, even when you quit, and from your next change the screen says "Not saved". Saving works again once the game's own book is put back or the file is removed. To play from the backup, quit and start again.
 - The game looks at the file just before each save, so it can miss a book that's put there in the middle of one.
 
@@ -174,7 +174,7 @@ These proofs are mostly about single steps, such as entering an attempt or dropp
 ## The code
 NOTES.md has the rules that must always hold, and the finer ones that this page leaves out. To check a change, run `stet prove --thorough` and then `stet test --thorough --scripts`.
 
-A book holds only show numbers and cards, so a change to the deals or the scoring would make old books unplayable. That includes the order in which ways.stet searches.
+A book holds show numbers and cards, and not the deals, so a change to the deals or the scoring would make old books unplayable. That includes the order in which ways.stet searches.
 
 | To change | Look in src/ at |
 |-|-|

@@ -15,8 +15,8 @@ test "at her limit she gives the nearest way and a warning, and never says that 
   expect advise(act) is some(advice) and advice.warning is none and advice.way != nearest
 }
 
-test "she advises a ready request whenever one keeps the rest in reach" (seed: u32) {
-  var rng = random.new(seed), act = act_in(seed, each(Billing.evening, Billing.gala), "")
+test "she advises a ready request whenever one keeps the rest in reach" (number: u32) {
+  var rng = random.new(number), act = act_in(number, each(Billing.evening, Billing.gala), "")
   while rng.choice(act.safe_cards()) is some(chosen) {
     ready = ready_ways(act)
     if model.spare_beats(act) <= 5

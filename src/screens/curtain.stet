@@ -6,7 +6,7 @@ import ../keys { is_digit_pressed, key_line }
 import ../look
 import ../repertoire { Billing }
 import ../score { Score }
-import ../show { Show, EndedAct }
+import ../show { EndedAct, Show }
 
 pub fn present(edit game: Game, shown: Show) {
   watching = "1-3 watch the house routine  4-6 watch yours"
